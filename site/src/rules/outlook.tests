@@ -1,0 +1,44 @@
+import ./charge { sparks_of }
+import ./model
+
+fn charges(steps: [List<Move>]) -> List<List<Int>> {
+  steps.map(moves => moves.map(move => move.to()).sorted())
+}
+
+fn moves_of(walk: [Material]) -> List<Move> {
+  var moves = List<Move>()
+  for material in walk {
+    moves.push(Move { from: moves.last()?.to() else 0, material })
+  }
+
+  moves
+}
+
+fn expect_exactly(steps: [List<Move>], walks: [List<Material>]) {
+  made = walks.map(walk => moves_of(walk))
+  for at, moves in steps {
+    expected = Set.of(made.map(walk => walk[at]))
+    expect moves.size == expected.size and moves.all(move => expected.has(move))
+  }
+}
+
+test "the list narrows the charges that the flooring allows" {
+  strip: List<Material?> = [:carpet, none, :carpet]
+  expect charges(moves_by_flooring(strip)) == [[1], [0, 1, 2], [1, 2, 3]]
+  expect charges(moves_that_fit(strip, [1, 1])) == [[1], [0], [1]]
+  expect charges(moves_that_fit(strip, [4])) == [[], [], []]
+}
+
+test "a chart has the moves of the fillings that give the list, and no others" (
+  strip: model.Strip,
+  pick: u16,
+) {
+  walks = model.fillings(strip)
+  list = sparks_of(walks[Int(pick) % walks.size])
+  expect_exactly(moves_that_fit(strip, list), walks.filter(walk => sparks_of(walk) == list))
+}
+
+test "without the list, a chart has the moves of every filling" (strip: model.Strip) {
+  expect moves_by_flooring(strip).size == strip.size
+  expect_exactly(moves_by_flooring(strip), model.fillings(strip))
+}
