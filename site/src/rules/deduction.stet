@@ -1,0 +1,105 @@
+// Ruling materials out, and solving a floor by nothing else. The crosses under a chart, the hints
+// and the puzzle maker all come through `rules_out`.
+import ./charge { Material, fills, sparks_from }
+import ./completion { can_complete, completes }
+import ./puzzle { Puzzle }
+
+// The floor with one tile changed.
+pub fn with_tile(floor: [Material?], tile: Int, material: Material?) -> List<Material?> {
+  require 0 <= tile < floor.size
+
+  var changed = List<Material?>()
+  changed.extend(floor)
+  changed[tile] = material
+  changed
+}
+
+// Whether this person's list couldn't be completed with `material` on `tile`, if the rest of the
+// floor stays as it is.
+pub fn rules_out(
+  puzzle: Puzzle,
+  floor: [Material?],
+  person: Int,
+  tile: Int,
+  material: Material,
+) -> Bool {
+  require floor.size == puzzle.given.size and 0 <= tile < floor.size
+  require 0 <= person < puzzle.routes.size
+  spec tried = with_tile(floor, tile, material)
+  claim result == not can_complete(puzzle.routes[person].across(tried), puzzle.lists[person])
+
+  // However the other gaps are filled, the route's sparks come out wrong.
+  claim if result {
+    every full: List<Material> {
+      if fills(full, tried) {
+        sparks_from(0, puzzle.routes[person].across(full)) != puzzle.lists[person]
+      }
+    }
+  }
+
+  strip = puzzle.routes[person].across(with_tile(floor, tile, material))
+  not can_complete(strip, puzzle.lists[person])
+}
+
+// Whether `full` is a solution that keeps all that's on `floor`.
+pub spec fn solves(full: [Material], puzzle: Puzzle, floor: [Material?]) -> Bool {
+  fills(full, floor) and puzzle.is_explained_by(full)
+}
+
+// The materials that nobody's list rules out for this tile.
+pub fn candidates(puzzle: Puzzle, floor: [Material?], tile: Int) -> List<Material> {
+  require floor.size == puzzle.given.size and 0 <= tile < floor.size
+
+  // A material that a solution needs is never eliminated.
+  claim every full: List<Material> {
+    if solves(full, puzzle, floor) { result.has(full[tile]) }
+  }
+
+  people = puzzle.people_on(tile)
+  var left = List<Material>()
+  for material in Material.all {
+    if not people.any(person => rules_out(puzzle, floor, person, tile, material)) {
+      left.push(material)
+    }
+  }
+
+  left
+}
+
+pub data Deduction { tile: Int, material: Material }
+
+// Each gap that has only one material left.
+pub fn deductions(puzzle: Puzzle, floor: [Material?]) -> List<Deduction> {
+  require floor.size == puzzle.given.size
+  claim every found in result { 0 <= found.tile < floor.size and floor[found.tile] is none }
+  claim every full: List<Material> {
+    if solves(full, puzzle, floor) {
+      every found in result { full[found.tile] == found.material }
+    }
+  }
+
+  var forced = List<Deduction>()
+  for tile in 0..floor.size {
+    if floor[tile] is none and candidates(puzzle, floor, tile) is [material] {
+      forced.push(Deduction { tile, material })
+    }
+  }
+
+  forced
+}
+
+// Lays what can be deduced until nothing more can. If that leaves no gap, the puzzle has just one
+// solution, and needs no guessing.
+pub fn solve(puzzle: Puzzle) -> List<Material?> {
+  claim result.size == puzzle.given.size
+  claim every full: List<Material> {
+    if solves(full, puzzle, puzzle.given) { fills(full, result) }
+  }
+
+  var floor = copy puzzle.given
+  loop {
+    forced = deductions(puzzle, floor)
+    if forced.is_empty() { return floor }
+    for found in forced { floor[found.tile] = found.material }
+  }
+}
