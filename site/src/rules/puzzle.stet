@@ -6,6 +6,11 @@ import ./grid { Grid, Spot }
 // corridor.
 pub data Route { start: Spot, tiles: List<Int>, door: Spot }
 
+// Every place on the route, including both ends.
+pub fn Route.spots(self, grid: Grid) -> List<Spot> {
+  [@start] + @tiles.map(tile => grid.spot_of(tile)) + [@door]
+}
+
 // What a floor has on each tile of the route, in the order that they're crossed.
 pub fn Route.across<T: Copy>(self, floor: [T]) -> List<T> {
   require @tiles.all(tile => 0 <= tile < floor.size)
