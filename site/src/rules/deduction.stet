@@ -88,18 +88,22 @@ pub fn deductions(puzzle: Puzzle, floor: [Material?]) -> List<Deduction> {
   forced
 }
 
+// How far deduction gets, and in how many rounds. Each round depends on what the last one laid.
+pub data Solving { floor: List<Material?>, rounds: Int }
+
 // Lays what can be deduced until nothing more can. If that leaves no gap, the puzzle has just one
 // solution, and needs no guessing.
-pub fn solve(puzzle: Puzzle) -> List<Material?> {
-  claim result.size == puzzle.given.size
+pub fn solve(puzzle: Puzzle) -> Solving {
+  claim result.floor.size == puzzle.given.size
   claim every full: List<Material> {
-    if solves(full, puzzle, puzzle.given) { fills(full, result) }
+    if solves(full, puzzle, puzzle.given) { fills(full, result.floor) }
   }
 
-  var floor = copy puzzle.given
+  var floor = puzzle.given, rounds = 0
   loop {
     forced = deductions(puzzle, floor)
-    if forced.is_empty() { return floor }
+    if forced.is_empty() { return Solving { floor, rounds } }
     for found in forced { floor[found.tile] = found.material }
+    rounds += 1
   }
 }

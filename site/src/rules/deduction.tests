@@ -45,12 +45,13 @@ test "what's on a tile now doesn't count against the other materials" {
 }
 
 test "the lobby can be solved by deduction" {
-  expect solve(lobby()) == lobby().answer.map(material => some(material))
+  expect solve(lobby()).floor == lobby().answer.map(material => some(material))
 }
 
 test "wood can't be told from metal unless someone reaches it with a charge" {
   unclear = crossroads(:wood, :wood, :metal, :carpet, :carpet)
   expect candidates(unclear, unclear.given, 4) == [:wood, :metal]
-  expect gaps(solve(unclear)) == [4]
-  expect solve(crossroads(:wood, :carpet, :metal, :carpet, :carpet))[4] == some(Material.metal)
+  expect gaps(solve(unclear).floor) == [4]
+  expect solve(crossroads(:wood, :carpet, :metal, :carpet, :carpet)).floor[4]
+    == some(Material.metal)
 }
