@@ -1,0 +1,69 @@
+// A puzzle that someone is part of the way through.
+import ./charge { Material, fills, sparks_from, sparks_of }
+import ./completion { can_complete }
+import ./deduction { with_tile }
+import ./puzzle { Puzzle }
+
+pub type Board { pub readonly puzzle: Puzzle, pub readonly floor: List<Material?> }
+  // Nothing that a player does can change a tile that was given.
+  claim @floor.size == @puzzle.given.size
+  claim every tile in 0..@floor.size {
+    @puzzle.given[tile] is none or @floor[tile] == @puzzle.given[tile]
+  }
+
+// Starts from `laid`, which may be anything that was saved. What doesn't fit the puzzle is ignored.
+pub fn Board.new(take puzzle: Puzzle, laid: [Material?]) -> Board {
+  var floor = List<Material?>()
+  for tile, given in puzzle.given {
+    floor.push(if given is none and tile < laid.size { laid[tile] } else { given })
+  }
+
+  Board { puzzle, floor }
+}
+
+pub fn Board.strip(self, person: Int) -> List<Material?> { @puzzle.routes[person].across(@floor) }
+
+pub fn Board.rules_out(self, person: Int, tile: Int, material: Material) -> Bool {
+  deduction.rules_out(@puzzle, @floor, person, tile, material)
+}
+
+// A route is `open` while it has gaps that could still be filled so as to give its list.
+pub type Standing = open | explained | impossible
+
+pub fn Board.standing(self, person: Int) -> Standing {
+  require 0 <= person < @puzzle.routes.size
+  claim (result == :impossible) == not can_complete(@strip(person), @puzzle.lists[person])
+  claim if result == :explained { not @strip(person).has(none) }
+
+  // With no gaps left, a route is explained just when its sparks are its list, in size and order.
+  claim every walk: List<Material> {
+    if fills(walk, @strip(person)) and not @strip(person).has(none) {
+      (result == :explained) == (sparks_from(0, walk) == @puzzle.lists[person])
+    }
+  }
+
+  strip = @strip(person)
+  if not can_complete(strip, @puzzle.lists[person]) { return :impossible }
+  if strip.has(none) { :open } else { :explained }
+}
+
+pub fn Board.people_who_are(self, standing: Standing) -> List<Int> {
+  @puzzle.people().filter(person => @standing(person) == standing)
+}
+
+pub fn Board.is_solved(self) -> Bool {
+  claim if result { not @floor.has(none) }
+
+  // A finished floor wins if every list matches, and never otherwise.
+  claim every full: List<Material> {
+    if fills(full, @floor) and not @floor.has(none) { result == @puzzle.is_explained_by(full) }
+  }
+
+  if @floor.has(none) { return false }
+  laid = @floor.map(tile => tile else panic("there are no gaps"))
+  for person, route in @puzzle.routes {
+    if sparks_of(route.across(laid)) != @puzzle.lists[person] { return false }
+  }
+
+  true
+}

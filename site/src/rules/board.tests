@@ -1,0 +1,29 @@
+import ./lobby { lobby }
+
+// The lobby, with these on its unknown tiles.
+pub fn lobby_with(b2: Material?, c2: Material?, b3: Material?) -> Board {
+  Board(lobby(), [none, none, none, none, none, b2, c2, none, none, b3])
+}
+
+fn standings(board: Board) -> List<Standing> {
+  board.puzzle.people().map(person => board.standing(person))
+}
+
+test "a route is open, explained or impossible" {
+  expect standings(lobby_with(none, none, none)) == [:open, :open, :open]
+  expect standings(lobby_with(:carpet, :metal, none)) == [:explained, :open, :open]
+  expect standings(lobby_with(:wood, none, none)) == [:impossible, :open, :open]
+  expect standings(lobby_with(:carpet, :metal, :metal)) == [:explained, :explained, :impossible]
+}
+
+test "only the answer solves the lobby" {
+  choices: List<Material?> = [none, :carpet, :wood, :metal]
+  (b2, c2, b3) = (choices[each(0..4)], choices[each(0..4)], choices[each(0..4)])
+  is_answer = (b2, c2, b3) is (some(:carpet), some(:metal), some(:wood))
+  expect lobby_with(b2, c2, b3).is_solved() == is_answer
+}
+
+test "a saved floor can't change the given tiles, or the size of the room" {
+  board = Board(lobby(), List.filled(40, some(Material.metal)))
+  expect board.floor == lobby_with(:metal, :metal, :metal).floor
+}
