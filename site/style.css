@@ -22,3 +22,5 @@ body {
   min-height: 100dvh;
   background: radial-gradient(120% 70% at 30% 0, #1a2242, var(--background)) no-repeat var(--background);
 }
+
+.swatch { flex: none; width: 2.4rem; height: 2.4rem; border-radius: 6px; }

@@ -1,9 +1,20 @@
 // Sparks at the Doorknob: work out an office's flooring from the shocks that people got.
+import widgets/tooltips
 import ./game { game }
+import ./views/palette { Palette, Tools }
 import ./views/plan { Plan }
 
 view Page() {
   live play = game(1)
 
-  <main class="flow"><Plan play={@play}/></main>
+  <div class="office">
+    <main>
+      <div class="room"><Plan play={@play}/></div>
+      <div class="desk">
+        <Tools play={@play}/>
+        <Palette play={@play}/>
+      </div>
+    </main>
+    <tooltips.Tooltips/>
+  </div>
 }

@@ -1,7 +1,7 @@
 import ./lobby { lobby }
 
 // The lobby, with these on its unknown tiles.
-pub fn lobby_with(b2: Material?, c2: Material?, b3: Material?) -> Board {
+fn lobby_with(b2: Material?, c2: Material?, b3: Material?) -> Board {
   Board(lobby(), [none, none, none, none, none, b2, c2, none, none, b3])
 }
 

@@ -6,6 +6,7 @@ fn expect_playable(number: FloorNumber) {
   unknown = gaps(made.given)
   expect made.routes.size == room_on(number).people and unknown.size >= made.routes.size
   expect unknown.all(tile => made.people_on(tile).size == 2)
+  expect made.routes.all(route => route.tiles.any(tile => unknown.has(tile)))
   expect solve(made).floor == made.answer.map(material => some(material))
 
   // The last spark on each list is the one at the doorknob.

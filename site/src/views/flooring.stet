@@ -81,3 +81,10 @@ view Unknown() {
     stroke-dasharray="7 6"
   />
 }
+
+// A tile by itself, as a picture beside some words.
+pub view Swatch(material: Material?) {
+  <svg class="swatch" viewBox="-50 -50 100 100" aria-hidden="true">
+    <Flooring material={material}/>
+  </svg>
+}

@@ -1,8 +1,9 @@
 // The floor plan: the room's tiles, with everyone's route drawn over them.
 import ../game { game }
+import ../rules/charge { Material }
 import ../staff { list_text, who }
-import ./flooring { Flooring }
-import ./geometry { center_of, route_path, tile_size }
+import ./flooring { Flooring, flooring_name }
+import ./geometry { Point, center_of, route_path, tile_size }
 
 const corridor_width = 104
 
@@ -18,15 +19,55 @@ pub view Plan(play: game) {
   >
     <rect class="wall" x="-5" y="-5" width={width + 10} height={height + 10} rx="6"/>
     for tile in 0..play.board.floor.size { <Tile play={play} tile={tile}/> }
+    <Cursor at={center_of(play.puzzle.grid.spot_of(play.focus.tile))}/>
     for person in play.puzzle.people() { <Trail play={play} person={person}/> }
   </svg>
 }
 
 view Tile(play: game, tile: Int) {
-  <g class="tile" transform="translate({center_of(play.puzzle.grid.spot_of(tile)).text()})">
-    <Flooring material={play.board.floor[tile]}/>
+  name = play.puzzle.grid.name_of(tile)
+  material = play.board.floor[tile]
+  label = "{name}, {flooring_name(material)}"
+  is_selected = play.focus.tile == tile
+
+  <g transform="translate({center_of(play.puzzle.grid.spot_of(tile)).text()})">
+    if play.puzzle.is_unknown(tile) {
+      <g
+        id="tile-{tile}"
+        class="tile unknown"
+        role="button"
+        aria-label={label}
+        aria-current={if is_selected { "true" }}
+        tabindex={if is_selected { 0 } else { -1 }}
+        on.click={play.select(tile)}
+        on.keydown.enter={play.select(tile)}
+      >
+        <Patch name={name} material={material} key={material}/>
+      </g>
+    } else {
+      <g class="tile" role="img" aria-label={label}><Flooring material={material}/></g>
+    }
     <rect class="seam" x="-50" y="-50" width="100" height="100"/>
   </g>
+}
+
+// A tile that's the player's to lay. Its name is what tells it from a given one.
+view Patch(name: Str, material: Material?) {
+  <g class.laid={material is not none}><Flooring material={material}/></g>
+  <rect class="sticker" x="-43" y="-43" width="32" height="22" rx="7"/>
+  <text x="-27" y="-32">{name}</text>
+}
+
+view Cursor(at: Point) {
+  <rect
+    class="cursor"
+    x="-48"
+    y="-48"
+    width="96"
+    height="96"
+    rx="9"
+    transform="translate({at.text()})"
+  />
 }
 
 // A person, their route and their door.
@@ -34,19 +75,52 @@ view Trail(play: game, person: Int) {
   route = play.puzzle.routes[person]
   path = route_path(play.puzzle.grid, route)
 
-  <g class="trail" style.color={who(person).color}>
+  <g
+    class="trail {play.standings[person].name}"
+    class.shown={play.focus.people.has(person)}
+    style.color={who(person).color}
+  >
     <path class="casing" d={path}/>
     <path class="line" d={path}/>
-    <g class="door" transform="translate({center_of(route.door).text()})">
+    <g
+      class="door"
+      transform="translate({center_of(route.door).text()})"
+      role="presentation"
+      aria-hidden="true"
+      on.click={play.follow(person)}
+    >
       <rect x="-20" y="-30" width="40" height="60" rx="4"/>
       <text x="-3" y="-11">{who(person).initial()}</text>
       <circle cx="9" cy="8" r="6"/>
     </g>
-    <g class="person" transform="translate({center_of(route.start).text()})">
-      <circle r="23"/>
-      <text>{who(person).initial()}</text>
-      <ListTag sparks={play.puzzle.lists[person]} is_above={route.start.row < 0}/>
-    </g>
+    <Witness play={play} person={person}/>
+  </g>
+}
+
+view Witness(play: game, person: Int) {
+  start = play.puzzle.routes[person].start
+  sparks = play.puzzle.lists[person]
+  standing = play.standings[person]
+
+  <g
+    class="person"
+    transform="translate({center_of(start).text()})"
+    role="button"
+    tabindex="0"
+    aria-label="{who(person).label} felt {list_text(sparks)}: {standing.name}"
+    on.click={play.follow(person)}
+    on.keydown.enter={play.follow(person)}
+    on.keydown.space.prevent={play.follow(person)}
+  >
+    <circle r="23"/>
+    <text>{who(person).initial()}</text>
+    <ListTag sparks={sparks} is_above={start.row < 0}/>
+    if standing != :open {
+      <g class="verdict" transform="translate(22 {if start.row < 0 { 15 } else { -15 }})">
+        <circle r="12"/>
+        <path d={if standing == :explained { "M-5 0l4 4 6-8" } else { "M-4-4l8 8m0-8l-8 8" }}/>
+      </g>
+    }
   </g>
 }
 

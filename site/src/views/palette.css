@@ -1,0 +1,45 @@
+.materials {
+  display: grid;
+  grid-template-columns: 2.6rem repeat(3, 1fr) auto;
+  gap: 0.5rem;
+  align-items: center;
+  padding: 0.6rem;
+  border: 1px solid var(--border);
+  border-radius: 14px;
+  background: var(--card);
+  container-type: inline-size;
+}
+
+h2 { margin: 0; font: 700 1.3rem/1.1 var(--font-sans); text-align: center; color: var(--spark); }
+small { display: block; font-size: 0.72rem; font-weight: 400; color: var(--faint); }
+
+.material {
+  display: flex;
+  gap: 0.5rem;
+  align-items: center;
+  padding: 0.35rem;
+  border: 2px solid var(--border);
+  border-radius: 10px;
+  background: var(--background);
+  font-weight: 600;
+  line-height: 1.2;
+  text-align: start;
+  transition: border-color 0.15s;
+}
+
+.material:hover { border-color: var(--faint); }
+.material[aria-pressed="true"] { border-color: var(--spark); }
+
+.tools { display: flex; flex-wrap: wrap; gap: 0.25rem; align-items: center; }
+.tally { margin: 0 auto 0 0; font-size: 0.9rem; color: var(--faint); }
+
+@container (width < 34rem) {
+  .material { flex-direction: column; gap: 0.2rem; text-align: center; }
+  .material small { display: none; }
+}
+
+/* On a phone the materials stay under the thumb, while the plan and the charts scroll. */
+@media (width < 56rem) {
+  .materials { position: fixed; z-index: 2; inset: auto 0 0; border-radius: 14px 14px 0 0; }
+  .material :global(.swatch) { width: 1.7rem; height: 1.7rem; }
+}

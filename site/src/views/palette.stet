@@ -1,0 +1,69 @@
+// The buttons that change the floor.
+import icons { Icon }
+import ../game { game }
+import ../rules/charge { Material }
+import ../rules/puzzle { gaps }
+import ./flooring { Swatch }
+
+pub view Palette(play: game) {
+  name = play.puzzle.grid.name_of(play.focus.tile)
+  laid = play.board.floor[play.focus.tile]
+
+  <div class="materials" role="group" aria-label="Flooring for {name}">
+    <h2><small>"Tile "</small>{name}</h2>
+    for material in Material.all {
+      is_laid = laid == some(material)
+      <button
+        class="plain material"
+        aria-label={material.label}
+        aria-pressed={is_laid}
+        on.click={play.lay(material)}
+      >
+        <Swatch material={material}/>
+        <span>{material.label}<small>{material.effect}</small></span>
+      </button>
+    }
+    <button
+      class="ghost icon"
+      aria-label="Lift this tile"
+      data-tip="Lift this tile"
+      disabled={laid is none}
+      on.click={play.lay(none)}
+    >
+      <Icon name={icons.eraser}/>
+    </button>
+  </div>
+}
+
+pub view Tools(play: game) {
+  <div class="tools">
+    <p class="tally">"{gaps(play.board.floor).size.with_noun("tile", "tiles")} to lay"</p>
+    <button
+      class="ghost icon"
+      aria-label="Undo"
+      data-tip="Undo"
+      disabled={not play.history.can_undo()}
+      on.click={play.step_back()}
+    >
+      <Icon name={icons.undo_2}/>
+    </button>
+    <button
+      class="ghost icon"
+      aria-label="Redo"
+      data-tip="Redo"
+      disabled={not play.history.can_redo()}
+      on.click={play.step_forward()}
+    >
+      <Icon name={icons.redo_2}/>
+    </button>
+    <button
+      class="ghost icon"
+      aria-label="Lift all your tiles"
+      data-tip="Lift all your tiles"
+      disabled={play.board.floor == play.puzzle.given}
+      on.click={play.lift_all()}
+    >
+      <Icon name={icons.rotate_ccw}/>
+    </button>
+  </div>
+}
