@@ -1,6 +1,7 @@
 // Sparks at the Doorknob: work out an office's flooring from the shocks that people got.
 import widgets/tooltips
 import ./game { game }
+import ./views/chart { Statement }
 import ./views/palette { Palette, Tools }
 import ./views/plan { Plan }
 
@@ -12,6 +13,7 @@ view Page() {
       <div class="room"><Plan play={@play}/></div>
       <div class="desk">
         <Tools play={@play}/>
+        for person in @play.focus.people { <Statement play={@play} person={person}/> }
         <Palette play={@play}/>
       </div>
     </main>

@@ -16,3 +16,14 @@ pub fn flooring(tab: BrowserTab, name: Str) -> Text? {
 pub fn selected(tab: BrowserTab) -> Text {
   tab.texts(css(".plan .tile[aria-current] text")).join(" ")
 }
+
+// A part of one person's statement.
+pub fn of_person(name: Str, selector: Str) -> Text {
+  css("section[aria-label^='{name}'] {selector}")
+}
+
+// The possible charges that a person's chart gives, in words.
+pub fn charges(tab: BrowserTab, name: Str) -> Text {
+  label = tab.attribute(of_person(name, ".chart"), "aria-label") else ""
+  label.replace("Possible charge after each step: ", "")
+}

@@ -26,3 +26,7 @@ pub fn route_path(grid: Grid, route: Route) -> Text {
 
   path + " L{center_of(route.door).text()}"
 }
+
+// The outline of a spark, around 0, 0.
+pub const starburst =
+  "M0-44 10-23 31-31 23-10 44 0 23 10 31 31 10 23 0 44-10 23-31 31-23 10-44 0-23-10-31-31-10-23z"

@@ -1,0 +1,148 @@
+// One person's list, and a chart of the charge that they could have had at each step.
+import icons { Icon }
+import ../game { game }
+import ../rules/outlook { Move }
+import ../staff { list_text, who }
+import ./flooring { Flooring }
+import ./geometry { starburst }
+import ./plot { Plot, baseline, charges_after, chart_width }
+
+const strip_middle = baseline + 34.0
+
+pub view Statement(play: game, person: Int) {
+  standing = play.standings[person]
+
+  <section
+    class="statement {standing.name}"
+    aria-label="{who(person).label}'s route"
+    style.color={who(person).color}
+  >
+    <header>
+      <h2>{who(person).label}</h2>
+      <span class="felt">"felt"</span>
+      <ol class="sparks">
+        for at, spark in play.puzzle.lists[person] key at {
+          <li><Icon name={icons.zap}/>"{spark}"</li>
+        }
+      </ol>
+      <span class="standing">
+        match standing {
+          :open => ""
+          :explained => "Explained"
+          :impossible => "Impossible on this floor"
+        }
+      </span>
+    </header>
+    <Chart play={play} person={person}/>
+  </section>
+}
+
+view Chart(play: game, person: Int) {
+  live strip = play.board.strip(person)
+  live sparks = play.puzzle.lists[person]
+
+  // Nothing fits a list that's impossible, so that chart shows what the floor does instead.
+  live follows_list = play.standings[person] != :impossible
+  live steps = if @follows_list {
+    outlook.moves_that_fit(@strip, @sparks)
+  } else {
+    outlook.moves_by_flooring(@strip)
+  }
+
+  live layout = Plot(@steps, @sparks)
+
+  <svg
+    class="chart"
+    viewBox="0 0 {chart_width} {strip_middle + 42.0}"
+    role="img"
+    aria-label={describe(@steps)}
+  >
+    for step in 0..@strip.size {
+      <Step play={play} person={person} step={step} layout={@layout}/>
+    }
+    <Doorknob x={@layout.x(F64(@strip.size) + 0.5)}/>
+    <Axis layout={@layout}/>
+    for column in 0..@layout.columns.size { <Moves layout={@layout} column={column}/> }
+    <Charges layout={@layout}/>
+  </svg>
+}
+
+fn describe(steps: [List<Move>]) -> Text {
+  choices = steps.map(moves => list_text(charges_after(moves), separator: " or "))
+  "Possible charge after each step: {choices.join(", ")}"
+}
+
+view Axis(layout: Plot) {
+  <g class="axis">
+    <text transform="translate(7 {baseline - 50.0}) rotate(-90)">"charge"</text>
+    for charge in 0..=layout.highest {
+      <path d="M{layout.x(0.0)} {layout.y(charge)} H{layout.x(F64(layout.columns.size))}"/>
+      if layout.has_label(charge) {
+        <text class="level" x="22" y={layout.y(charge)}>"{charge}"</text>
+      }
+    }
+  </g>
+}
+
+// A tile's column. Clicking it is a shortcut for selecting that tile on the plan.
+view Step(play: game, person: Int, step: Int, layout: Plot) {
+  tile = play.puzzle.routes[person].tiles[step]
+  material = play.board.floor[tile]
+  width = layout.column_width() - 2.0
+
+  <g
+    class="step"
+    class.unknown={play.puzzle.is_unknown(tile)}
+    class.selected={play.focus.tile == tile}
+    transform="translate({layout.x(F64(step) + 0.5)} {strip_middle})"
+    role="presentation"
+    on.click={play.select(tile)}
+  >
+    <rect
+      class="band"
+      x={-width / 2.0}
+      y={-strip_middle}
+      width={width}
+      height={strip_middle + 42.0}
+      rx="7"
+    />
+    <g transform="scale(0.38)"><Flooring material={material}/></g>
+    if play.puzzle.is_unknown(tile) { <text>{play.puzzle.grid.name_of(tile)}</text> }
+  </g>
+}
+
+view Doorknob(x: F64) {
+  <g class="knob" transform="translate({x} {strip_middle})">
+    <rect x="-13" y="-19" width="26" height="38" rx="3"/>
+    <circle cx="5" cy="3" r="4.5"/>
+  </g>
+}
+
+// A move is certain if it's the only one in its column.
+view Moves(layout: Plot, column: Int) {
+  moves = layout.columns[column]
+
+  <g class="moves" class.certain={moves.size == 1} data-column={column}>
+    for move in moves key (move.from, move.material) {
+      <path class={move.material.name} d={layout.path(column, move)}/>
+    }
+    if moves is [only] and only.material == :metal and only.from > 0 {
+      middle = (layout.y(only.from) + baseline) / 2.0
+      <g class="spark" transform="translate({layout.x(F64(column) + 0.5)} {middle})">
+        <path d={starburst} transform="scale(0.42)"/>
+        <text>"{only.from}"</text>
+      </g>
+    }
+  </g>
+}
+
+view Charges(layout: Plot) {
+  <g class="charges">
+    <circle cx={layout.x(0.0)} cy={baseline} r="4.5"/>
+    for column, moves in layout.columns key column {
+      for charge in charges_after(moves) {
+        <circle cx={layout.x(F64(column + 1))} cy={layout.y(charge)} r="4.5"/>
+      }
+    }
+  </g>
+}

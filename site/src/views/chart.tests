@@ -1,0 +1,47 @@
+import test_tabs { css, open_tab }
+import ../playing { charges, lay, of_person, selected }
+
+with test_tabs
+
+test "the two routes that cross on the selected tile each have their list and chart" {
+  tab = open_tab("/")
+  expect tab.texts(css(".statement h2")) == ["Mia", "Otto"]
+  expect tab.texts(of_person("Mia", ".sparks li")) == ["2", "1"]
+  expect tab.texts(of_person("Mia", ".spark")) == ["2", "1"]
+  expect tab.texts(of_person("Otto", ".step text")) == ["B2", "B3"]
+  expect tab.attribute(of_person("Otto", ".step:first-child .flooring"), "data-material") == "wood"
+  expect charges(tab, "Mia") == "1, 2, 0, 1"
+  expect charges(tab, "Otto") == "0, 1, 1 or 2, 0 or 2"
+}
+
+// With five columns, their edges are at 34, 145, 256, 368, 479 and 590. Charges 0, 1 and 2 are at
+// heights of 112, 62 and 12.
+test "carpet climbs, wood stays level and metal drops" {
+  tab = open_tab("/")
+  expect tab.attribute(of_person("Otto", "[data-column='2'] .carpet"), "d") == "M256 62 L368 12"
+  expect tab.attribute(of_person("Otto", "[data-column='2'] .wood"), "d") == "M256 62 L368 62"
+  expect tab.attribute(of_person("Otto", "[data-column='3'] .metal"), "d") == "M368 12 L479 112"
+  expect tab.count(of_person("Otto", "[data-column='2'] path")) == 2
+  expect tab.count(of_person("Otto", ".certain")) == 2
+  expect tab.count(of_person("Otto", ".charges [cx='368']")) == 2
+  expect tab.count(of_person("Otto", ".charges [cx='368']:is([cy='12'], [cy='62'])")) == 2
+  expect tab.texts(of_person("Otto", ".level[y='12']")) == ["2"]
+}
+
+test "a tile can be picked from a chart, and laying it narrows that chart" {
+  tab = open_tab("/")
+  tab.click(css(".step", text: "B3"))
+  expect selected(tab) == "B3" and tab.texts(css(".statement h2")) == ["Raj", "Otto"]
+  tab.click("Wood")
+  expect charges(tab, "Otto") == "0, 1, 2, 2"
+}
+
+test "an impossible route shows what the floor would do instead" {
+  tab = open_tab("/")
+  lay(tab, "B2", "Carpet")
+  lay(tab, "C2", "Carpet")
+  expect tab.texts(of_person("Mia", ".standing")) == ["Impossible on this floor"]
+  expect charges(tab, "Mia") == "1, 2, 3, 4" and tab.texts(of_person("Mia", ".spark")) == ["4"]
+  tab.click("Metal")
+  expect tab.texts(of_person("Mia", ".standing")) == ["Explained"]
+}
