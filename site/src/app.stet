@@ -4,6 +4,7 @@ import ./game { game }
 import ./views/chart { Statement }
 import ./views/palette { Palette, Tools }
 import ./views/plan { Plan }
+import ./views/victory { Victory }
 
 view Page() {
   live play = game(1)
@@ -14,7 +15,7 @@ view Page() {
       <div class="desk">
         <Tools play={@play}/>
         for person in @play.focus.people { <Statement play={@play} person={person}/> }
-        <Palette play={@play}/>
+        if @play.is_solved { <Victory play={@play}/> } else { <Palette play={@play}/> }
       </div>
     </main>
     <tooltips.Tooltips/>

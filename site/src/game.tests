@@ -1,5 +1,5 @@
 import test_tabs { css, open_tab }
-import ./playing { flooring, lay, selected, tile }
+import ./playing { flooring, lay, selected, solve_lobby, tile }
 
 with test_tabs
 
@@ -52,4 +52,30 @@ test "lifting every tile can be undone" {
   expect tab.is_visible("3 tiles to lay") and tab.is_disabled("Lift all your tiles")
   tab.click("Undo")
   expect tab.is_visible("1 tile to lay") and flooring(tab, "B3") == "wood"
+}
+
+test "a full floor wins only when every list matches, and then stays as it is" {
+  tab = open_tab("/")
+  lay(tab, "B2", "Carpet")
+  lay(tab, "C2", "Metal")
+  lay(tab, "B3", "Metal")
+  expect not tab.is_visible("Every spark is explained!")
+  tab.click("Wood")
+  expect tab.is_visible("Every spark is explained!")
+    and tab.is_visible("It took 1 shock and 0 hints.")
+  expect tab.is_disabled("Undo") and tab.is_disabled("Lift all your tiles")
+  tab.click("Play again")
+  expect tab.is_visible("3 tiles to lay")
+  solve_lobby(tab)
+  expect tab.is_visible("Flawless: no shocks and no hints.")
+}
+
+test "a shock is counted once, stays after Undo, and isn't blamed on a right tile" {
+  tab = open_tab("/")
+  tab.double_click("Wood")
+  lay(tab, "C2", "Metal")
+  tab.click("Undo")
+  tab.click("Undo")
+  solve_lobby(tab)
+  expect tab.is_visible("It took 1 shock and 0 hints.")
 }

@@ -27,3 +27,9 @@ pub fn charges(tab: BrowserTab, name: Str) -> Text {
   label = tab.attribute(of_person(name, ".chart"), "aria-label") else ""
   label.replace("Possible charge after each step: ", "")
 }
+
+pub fn solve_lobby(tab: BrowserTab) {
+  lay(tab, "B2", "Carpet")
+  lay(tab, "C2", "Metal")
+  lay(tab, "B3", "Wood")
+}

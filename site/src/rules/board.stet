@@ -51,6 +51,17 @@ pub fn Board.people_who_are(self, standing: Standing) -> List<Int> {
   @puzzle.people().filter(person => @standing(person) == standing)
 }
 
+pub fn Board.laying(self, tile: Int, material: Material?) -> Board {
+  Board(@puzzle, with_tile(@floor, tile, material))
+}
+
+// The people whose lists this material would break. One that's broken elsewhere doesn't count.
+pub fn Board.objectors(self, tile: Int, material: Material) -> List<Int> {
+  lifted = @laying(tile, none)
+  @puzzle.people_on(tile)
+    .filter(person => lifted.standing(person) == :open and @rules_out(person, tile, material))
+}
+
 pub fn Board.is_solved(self) -> Bool {
   claim if result { not @floor.has(none) }
 

@@ -28,7 +28,7 @@ pub view Palette(play: game) {
       aria-label="Lift this tile"
       data-tip="Lift this tile"
       disabled={laid is none}
-      on.click={play.lay(none)}
+      on.click={play.lift()}
     >
       <Icon name={icons.eraser}/>
     </button>
@@ -60,7 +60,7 @@ pub view Tools(play: game) {
       class="ghost icon"
       aria-label="Lift all your tiles"
       data-tip="Lift all your tiles"
-      disabled={play.board.floor == play.puzzle.given}
+      disabled={play.is_solved or play.board.floor == play.puzzle.given}
       on.click={play.lift_all()}
     >
       <Icon name={icons.rotate_ccw}/>

@@ -1,0 +1,35 @@
+import test_tabs { open_tab }
+import ./playing { flooring, lay, selected, solve_lobby }
+
+with test_tabs
+
+test "a reload keeps the floor, and goes on from its first gap" {
+  tab = open_tab("/")
+  lay(tab, "B2", "Carpet")
+  tab.reload()
+  expect flooring(tab, "B2") == "carpet" and selected(tab) == "C2"
+}
+
+test "two tabs work on one floor, and neither can undo the other's tile" {
+  (first, second) = (open_tab("/"), open_tab("/"))
+  lay(first, "B2", "Carpet")
+  expect not first.is_disabled("Undo")
+  lay(second, "C2", "Metal")
+  expect first.is_disabled("Undo") and flooring(first, "C2") == "metal"
+  lay(first, "B3", "Wood")
+  expect second.is_visible("Every spark is explained!")
+}
+
+test "a save that can't be read starts a new game" {
+  tab = open_tab("/")
+  tab.store(:local, "floors", `{"attempts":[{"number":0,"laid":["lava"]}]}`)
+  tab.reload()
+  expect tab.is_visible("3 tiles to lay")
+}
+
+test "a floor can be solved when nothing can be saved" {
+  tab = open_tab("/")
+  tab.set_storage_full(true)
+  solve_lobby(tab)
+  expect tab.is_visible("Every spark is explained!")
+}

@@ -1,0 +1,20 @@
+// What takes the place of the materials once a floor is solved.
+import ../game { game }
+import ../saves { Attempt }
+
+pub view Victory(play: game) {
+  <section class="victory" aria-label="Result">
+    <div role="status">
+      <h2>"Every spark is explained!"</h2>
+      <p>{summary(play.attempt)}</p>
+    </div>
+    <div class="row">
+      <button class="ghost" on.click={play.play_again()}>"Play again"</button>
+    </div>
+  </section>
+}
+
+fn summary(attempt: Attempt) -> Text {
+  if attempt.shocks == 0 and attempt.hints == 0 { return "Flawless: no shocks and no hints." }
+  "It took {attempt.shocks.with_noun("shock", "shocks")} and {attempt.hints.with_noun("hint", "hints")}."
+}
