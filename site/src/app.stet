@@ -1,15 +1,30 @@
 // Sparks at the Doorknob: work out an office's flooring from the shocks that people got.
+import router
 import widgets/tooltips
 import ./game { game }
+import ./rules/building { FloorNumber }
+import ./saves
 import ./views/chart { Statement }
+import ./views/masthead { Masthead }
 import ./views/palette { Palette, Tools }
 import ./views/plan { Plan }
 import ./views/victory { Victory }
 
 view Page() {
-  live play = game(1)
+  // This is read once, so that playing in another tab doesn't move this one to a different floor.
+  var home = saves.last_played
+  live number = floor_in(router.query("floor")) else @home
+
+  <Office number={@number} key={@number}/>
+}
+
+fn floor_in(query: Text?) -> FloorNumber? { FloorNumber.of(try (try query).to_int()) }
+
+view Office(number: FloorNumber) {
+  live play = game(number)
 
   <div class="office">
+    <Masthead number={number}/>
     <main>
       <div class="room"><Plan play={@play}/></div>
       <div class="desk">

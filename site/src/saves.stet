@@ -24,7 +24,8 @@ Saved is Json
 
 live saved = storage.slot("floors", Saved {})
 
-pub live last_played: FloorNumber = @saved.value.attempts.last()?.number else 1
+pub live floors_played = @saved.value.attempts.map(attempt => attempt.number)
+pub live last_played: FloorNumber = @floors_played.last() else 1
 
 pub fn attempt_on(number: FloorNumber) -> Attempt {
   @saved.value.attempts.first_where(attempt => attempt.number == number) else Attempt { number }

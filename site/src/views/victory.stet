@@ -1,6 +1,8 @@
 // What takes the place of the materials once a floor is solved.
 import ../game { game }
+import ../rules/building { FloorNumber }
 import ../saves { Attempt }
+import ./lift { go_to_floor }
 
 pub view Victory(play: game) {
   <section class="victory" aria-label="Result">
@@ -10,6 +12,9 @@ pub view Victory(play: game) {
     </div>
     <div class="row">
       <button class="ghost" on.click={play.play_again()}>"Play again"</button>
+      if FloorNumber.of(play.number + 1) is some(next) {
+        <button class="primary" autofocus on.click={go_to_floor(next)}>"Up to floor {next}"</button>
+      }
     </div>
   </section>
 }

@@ -1,0 +1,69 @@
+import test_tabs { css, open_tab }
+import ./playing { flooring, lay, solve_lobby }
+import ./rules/puzzle { gaps }
+
+with test_tabs
+
+test "a solved floor leads up to the next, and Back returns to it" {
+  tab = open_tab("/")
+  solve_lobby(tab)
+  tab.click("Up to floor 2")
+  expect tab.is_visible("Floor 2: Mail Room") and tab.is_visible("7 tiles to lay")
+  lay(tab, "D1", "Carpet")
+  tab.back()
+  expect tab.is_visible("Floor 1: Lobby") and tab.is_visible("Every spark is explained!")
+}
+
+test "the lift shows how each floor is going, and each keeps its own tiles and history" {
+  tab = open_tab("/?floor=2")
+  lay(tab, "C2", "Wood")
+  tab.click("Floor 2: Mail Room")
+  tab.click(css(".stop", showing: "Lobby"))
+  expect flooring(tab, "C2") == "unknown" and tab.is_disabled("Undo")
+  lay(tab, "B2", "Wood")
+  solve_lobby(tab)
+  tab.click("Floor 1: Lobby")
+  expect tab.texts(css(".stop small"))[..3] == ["Solved", "Begun", "New"]
+}
+
+test "a worse game doesn't take away a flawless one" {
+  tab = open_tab("/")
+  solve_lobby(tab)
+  tab.click("Play again")
+  lay(tab, "B2", "Wood")
+  solve_lobby(tab)
+  tab.click("Floor 1: Lobby")
+  expect tab.texts(css(".stop small"))[0] == "Flawless"
+}
+
+test "a surprise floor is in the tower, and joins the lift once it's begun" {
+  tab = open_tab("/")
+  tab.click("Floor 1: Lobby")
+  tab.click("Surprise me")
+  tab.click("Wood")
+  tab.click(css("button", showing: "The Tower"))
+  expect tab.texts(css(".stop small"))[12..] == ["Begun"]
+}
+
+test "an address without a real floor opens the one that was played last" {
+  tab = open_tab("/?floor=3")
+  tab.click("Wood")
+  other = open_tab(each("/", "/?floor=0", "/?floor=1000", "/?floor=roof"))
+  expect other.is_visible("Floor 3: Kitchen")
+}
+
+test "the top floor can be solved, and has nothing above it" {
+  tab = open_tab("/?floor=999")
+  top = building.puzzle_on(999)
+  for at in gaps(top.given) { lay(tab, top.grid.name_of(at), top.answer[at].label) }
+  expect tab.texts(css(".victory button")) == ["Play again"]
+}
+
+test "a double click on the last tile doesn't leave the floor or start it again" {
+  tab = open_tab("/")
+  lay(tab, "B2", "Carpet")
+  lay(tab, "B3", "Wood")
+  tab.click(playing.tile("C2"))
+  tab.double_click("Metal")
+  expect tab.is_visible("Every spark is explained!")
+}

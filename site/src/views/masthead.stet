@@ -1,0 +1,16 @@
+// The bar along the top of the page.
+import icons { Icon }
+import ../rules/building { FloorNumber, title_of }
+import ./lift { Lift }
+
+pub view Masthead(number: FloorNumber) {
+  var is_in_lift = false
+
+  <header>
+    <h1><Icon name={icons.zap}/>"Sparks at the Doorknob"</h1>
+    <button class="floor" aria-haspopup="dialog" on.click={@is_in_lift = true}>
+      "Floor {number}: {title_of(number)}"<Icon name={icons.chevrons_up_down}/>
+    </button>
+  </header>
+  if @is_in_lift { <Lift current={number} on.close={@is_in_lift = false}/> }
+}
