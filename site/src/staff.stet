@@ -18,6 +18,8 @@ pub fn who(person: Int) -> Person { Person.all[person] }
 
 pub fn Person.initial(self) -> Text { @label.first_bytes(1) }
 
+pub fn names(people: [Int]) -> Text { people.map(person => who(person).label).join(" and ") }
+
 pub fn list_text(sparks: [Int], separator: Str = ", ") -> Text {
   sparks.map(spark => "{spark}").join(separator)
 }

@@ -38,11 +38,14 @@ text { text-anchor: middle; dominant-baseline: central; }
 .knob rect { fill: none; stroke: currentColor; stroke-width: 2; }
 .knob circle { fill: var(--spark); }
 
-.moves > path { fill: none; stroke-width: 2.5; stroke-dasharray: 5 5; stroke-linecap: round; }
+.moves > path { fill: none; stroke: currentColor; stroke-width: 2.5; stroke-dasharray: 5 5; stroke-linecap: round; }
 .certain > path { stroke-width: 4.5; stroke-dasharray: none; }
-.carpet { stroke: #ff6b8f; }
-.wood { stroke: #e5a95f; }
-.metal { stroke: #b4c9e4; }
+.carpet { color: #ff6b8f; }
+.wood { color: #e5a95f; }
+.metal { color: #b4c9e4; }
+
+.option { fill: currentColor; stroke: currentColor; stroke-width: 2; stroke-linejoin: round; }
+.ruled-out { opacity: 0.55; }
 
 .spark path { fill: var(--spark); }
 .impossible .spark path { fill: var(--bad); }

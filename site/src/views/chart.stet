@@ -1,6 +1,8 @@
 // One person's list, and a chart of the charge that they could have had at each step.
 import icons { Icon }
 import ../game { game }
+import ../preferences
+import ../rules/charge { Material }
 import ../rules/outlook { Move }
 import ../staff { list_text, who }
 import ./flooring { Flooring }
@@ -42,7 +44,7 @@ view Chart(play: game, person: Int) {
   live sparks = play.puzzle.lists[person]
 
   // Nothing fits a list that's impossible, so that chart shows what the floor does instead.
-  live follows_list = play.standings[person] != :impossible
+  live follows_list = play.standings[person] != :impossible and preferences.assistance != :expert
   live steps = if @follows_list {
     outlook.moves_that_fit(@strip, @sparks)
   } else {
@@ -108,7 +110,23 @@ view Step(play: game, person: Int, step: Int, layout: Plot) {
     />
     <g transform="scale(0.38)"><Flooring material={material}/></g>
     if play.puzzle.is_unknown(tile) { <text>{play.puzzle.grid.name_of(tile)}</text> }
+    if material is none and preferences.assistance == :guided {
+      <Options play={play} person={person} tile={tile}/>
+    }
   </g>
+}
+
+// A square for each material that this person's list allows on a tile, and a cross for the others.
+view Options(play: game, person: Int, tile: Int) {
+  for material in Material.all {
+    is_ruled_out = play.board.rules_out(person, tile, material)
+    <path
+      class="option {material.name}"
+      class.ruled-out={is_ruled_out}
+      transform="translate({13 * (Int(material) - 1)} 30)"
+      d={if is_ruled_out { "M-3-3l6 6m0-6l-6 6" } else { "M-4-4h8v8h-8z" }}
+    />
+  }
 }
 
 view Doorknob(x: F64) {

@@ -30,9 +30,11 @@ small { display: block; font-size: 0.72rem; font-weight: 400; color: var(--faint
 
 .material:hover { border-color: var(--faint); }
 .material[aria-pressed="true"] { border-color: var(--spark); }
+.ruled-out b { text-decoration: line-through; color: var(--faint); }
+.ruled-out :global(.swatch) { opacity: 0.3; }
 
 .tools { display: flex; flex-wrap: wrap; gap: 0.25rem; align-items: center; }
-.tally { margin: 0 auto 0 0; font-size: 0.9rem; color: var(--faint); }
+.tally { margin: 0 auto 0 0.5rem; font-size: 0.9rem; color: var(--faint); }
 
 @container (width < 34rem) {
   .material { flex-direction: column; gap: 0.2rem; text-align: center; }

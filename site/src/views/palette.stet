@@ -1,8 +1,10 @@
 // The buttons that change the floor.
 import icons { Icon }
 import ../game { game }
+import ../preferences { Assistance }
 import ../rules/charge { Material }
 import ../rules/puzzle { gaps }
+import ../staff { names }
 import ./flooring { Swatch }
 
 pub view Palette(play: game) {
@@ -11,18 +13,7 @@ pub view Palette(play: game) {
 
   <div class="materials" role="group" aria-label="Flooring for {name}">
     <h2><small>"Tile "</small>{name}</h2>
-    for material in Material.all {
-      is_laid = laid == some(material)
-      <button
-        class="plain material"
-        aria-label={material.label}
-        aria-pressed={is_laid}
-        on.click={play.lay(material)}
-      >
-        <Swatch material={material}/>
-        <span>{material.label}<small>{material.effect}</small></span>
-      </button>
-    }
+    for material in Material.all { <MaterialButton play={play} material={material}/> }
     <button
       class="ghost icon"
       aria-label="Lift this tile"
@@ -35,8 +26,47 @@ pub view Palette(play: game) {
   </div>
 }
 
+view MaterialButton(play: game, material: Material) {
+  live objectors = play.board.objectors(play.focus.tile, material)
+
+  is_crossed_off = preferences.assistance == :guided and not @objectors.is_empty()
+
+  <button
+    class="plain material"
+    class.ruled-out={is_crossed_off}
+    aria-label={material.label}
+    aria-describedby="about-{material.name}"
+    aria-pressed={play.board.floor[play.focus.tile] == some(material)}
+    on.click={play.lay(material)}
+  >
+    <Swatch material={material}/>
+    <span>
+      <b>{material.label}</b>
+      <small id="about-{material.name}">
+        if is_crossed_off { "not for {names(@objectors)}" } else { {material.effect} }
+      </small>
+    </span>
+  </button>
+}
+
+view AssistancePicker() {
+  <div class="segmented" role="group" aria-label="How much the charts tell you">
+    for choice in Assistance.all {
+      <button
+        class="small"
+        aria-pressed={preferences.assistance == choice}
+        data-tip={choice.summary}
+        on.click={preferences.set_assistance(choice)}
+      >
+        {choice.label}
+      </button>
+    }
+  </div>
+}
+
 pub view Tools(play: game) {
   <div class="tools">
+    <AssistancePicker/>
     <p class="tally">"{gaps(play.board.floor).size.with_noun("tile", "tiles")} to lay"</p>
     <button
       class="ghost icon"
