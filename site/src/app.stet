@@ -5,6 +5,7 @@ import ./game { game }
 import ./rules/building { FloorNumber }
 import ./saves
 import ./views/chart { Statement }
+import ./views/coach { Coach }
 import ./views/masthead { Masthead }
 import ./views/palette { Palette, Tools }
 import ./views/plan { Plan }
@@ -28,9 +29,10 @@ view Office(number: FloorNumber) {
     <main>
       <div class="room"><Plan play={@play}/></div>
       <div class="desk">
-        <Tools play={@play}/>
+        if @play.is_solved { <Victory play={@play}/> } else { <Coach play={@play}/> }
         for person in @play.focus.people { <Statement play={@play} person={person}/> }
-        if @play.is_solved { <Victory play={@play}/> } else { <Palette play={@play}/> }
+        if not @play.is_solved { <Palette play={@play}/> }
+        <Tools play={@play}/>
       </div>
     </main>
     <tooltips.Tooltips/>

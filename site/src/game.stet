@@ -4,6 +4,7 @@ import ./rules/board { Board }
 import ./rules/building { FloorNumber }
 import ./rules/charge { Material }
 import ./rules/focus { Focus }
+import ./rules/hint { Hint, hint_for }
 import ./saves { Attempt }
 
 pub helper game(floor_number: FloorNumber) {
@@ -16,6 +17,17 @@ pub helper game(floor_number: FloorNumber) {
   pub var focus = Focus(@board)
   pub var history = undo.History<List<Material?>>.new()
   var last_laid_here = @board.floor
+
+  // A hint shows only while the floor is as it was when the hint was asked for.
+  var last_hint: (List<Material?>, Hint)? = none
+
+  pub live hint: Hint? = if @last_hint is some((floor, given)) and floor == @board.floor {
+    given
+  } else {
+    none
+  }
+
+  pub var is_spelled_out = false
 
   // Otherwise Undo would erase what was done in another tab.
   task forget_stale_history {
@@ -50,7 +62,20 @@ pub helper game(floor_number: FloorNumber) {
     if @history.redo(edit floor) { keep(floor) }
   }
 
+  // Asking again spells out the same hint, and costs no more.
+  pub fn ask_for_hint() {
+    @is_spelled_out = @hint is not none
+    found = @hint else hint_for(@board, @focus.tile) else return
+    if @hint is none {
+      saves.save(Attempt { ..@attempt, hints: @attempt.hints + 1 })
+    }
+
+    @last_hint = (@board.floor, found)
+    select(found.tile)
+  }
+
   pub fn play_again() {
+    @last_hint = none
     saves.save(Attempt { number: @number, best: @attempt.best })
     @focus = Focus(@board)
   }

@@ -1,4 +1,4 @@
-// What takes the place of the materials once a floor is solved.
+// What takes the place of the advice once a floor is solved.
 import ../game { game }
 import ../rules/building { FloorNumber }
 import ../saves { Attempt }

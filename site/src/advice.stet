@@ -1,0 +1,69 @@
+// What the page says to the player about the board.
+import ./rules/board { Board }
+import ./rules/charge { Material }
+import ./rules/hint { Hint }
+import ./staff { names, who }
+
+// Points to a tile without giving its material away.
+pub fn nudge(board: Board, hint: Hint) -> Text {
+  name = board.puzzle.grid.name_of(hint.tile)
+  if hint.forced is none {
+    return "The lists can't all be completed with {name} as it is. Lift it."
+  }
+
+  if sole_witness(board, hint.tile) is some(person) {
+    return "{who(person).label}'s list is enough to settle {name}."
+  }
+
+  "It takes both {names(board.puzzle.people_on(hint.tile))} to settle {name}."
+}
+
+pub fn spell_out(board: Board, hint: Hint) -> Text {
+  forced = hint.forced else return nudge(board, hint)
+  witnesses: List<Int> = if sole_witness(board, hint.tile) is some(person) {
+    [person]
+  } else {
+    board.puzzle.people_on(hint.tile)
+  }
+
+  reasons = witnesses.map(person => {
+    materials = ruled_out(board, person, hint.tile).map(material => material.name)
+    "{who(person).label}'s list rules out {materials.join(" and ")}"
+  })
+
+  "{reasons.join(", and ")}. So {board.puzzle.grid.name_of(hint.tile)} is {forced.name}."
+}
+
+fn ruled_out(board: Board, person: Int, tile: Int) -> List<Material> {
+  Material.all.filter(material => board.rules_out(person, tile, material))
+}
+
+// Someone whose list leaves only one material for the tile.
+fn sole_witness(board: Board, tile: Int) -> Int? {
+  board.puzzle.people_on(tile).first_where(person => ruled_out(board, person, tile).size == 2)
+}
+
+pub fn complaint(board: Board) -> Text? {
+  people = board.people_who_are(:impossible)
+  first = who(try people.first()).label
+  others = if people.size == 1 {
+    ""
+  } else {
+    ", and nor can {(people.size - 1).with_noun("other", "others")}"
+  }
+
+  "Ouch! {first}'s list can't be completed now{others}. Change a tile on {first}'s route."
+}
+
+// The lobby has one unknown tile of each material, and a lesson for each.
+pub fn lobby_lesson(board: Board, tile: Int) -> Str {
+  if board.floor[tile] is not none {
+    return "Now pick a dashed tile, on the plan or under a chart."
+  }
+
+  match board.puzzle.answer[tile] {
+    :carpet => "Everyone keeps getting zapped! Lay the flooring that explains their sparks. Mia's first was a 2, so B2 has to add a charge."
+    :metal => "Mia felt two sparks, and the doorknob gives only the last. What released the first?"
+    :wood => "Raj's last spark was a 2, so his charge has to get across B3 unchanged."
+  }
+}

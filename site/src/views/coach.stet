@@ -1,0 +1,32 @@
+// A line of advice, and the button that asks for more.
+import icons { Icon }
+import ../advice
+import ../game { game }
+import ../preferences
+
+pub view Coach(play: game) {
+  live complaint = advice.complaint(play.board)
+
+  <div class="coach" class.hinting={play.hint is not none} class.shocked={@complaint is not none}>
+    <p role="status">
+      if play.hint is some(hint) {
+        if play.is_spelled_out {
+          {advice.spell_out(play.board, hint)}
+        } else {
+          {advice.nudge(play.board, hint)}
+        }
+      } else if @complaint is some(complaint) {
+        {complaint}
+      } else if play.number == 1 {
+        {advice.lobby_lesson(play.board, play.focus.tile)}
+      } else {
+        "Pick a dashed tile, and lay the material that suits both of its routes. "
+        {preferences.assistance.summary}
+      }
+    </p>
+    <button on.click={play.ask_for_hint()}>
+      <Icon name={icons.lightbulb}/>
+      if play.hint?.forced is not none and not play.is_spelled_out { "Tell me" } else { "Hint" }
+    </button>
+  </div>
+}
