@@ -1,5 +1,6 @@
 // All that changes while someone plays one floor.
 import extra/undo
+import ./parade { parade }
 import ./rules/board { Board }
 import ./rules/building { FloorNumber }
 import ./rules/charge { Material }
@@ -14,6 +15,7 @@ pub helper game(floor_number: FloorNumber) {
   pub live board = Board(@puzzle, @attempt.laid)
   pub live standings = @puzzle.people().map(person => @board.standing(person))
   pub live is_solved = @board.is_solved()
+  pub live walkers = parade(@board)
   pub var focus = Focus(@board)
   pub var history = undo.History<List<Material?>>.new()
   var last_laid_here = @board.floor
@@ -87,9 +89,11 @@ pub helper game(floor_number: FloorNumber) {
   }
 
   fn keep(floor: [Material?], is_shock: Bool = false) {
+    after = Board(@puzzle, floor)
+    @walkers.react(@board, after)
     var next = Attempt { ..@attempt, laid: floor }
     if is_shock { next.shocks += 1 }
-    if Board(@puzzle, floor).is_solved() {
+    if after.is_solved() {
       next.record_win()
       @history.clear()
     }

@@ -31,12 +31,27 @@ pub view Statement(play: game, person: Int) {
         match standing {
           :open => ""
           :explained => "Explained"
-          :impossible => "Impossible on this floor"
+          :impossible => "Impossible"
         }
       </span>
+      <WalkButton play={play} person={person}/>
     </header>
     <Chart play={play} person={person}/>
   </section>
+}
+
+view WalkButton(play: game, person: Int) {
+  strip = play.board.strip(person)
+
+  <button
+    class="ghost small"
+    aria-label="Walk {who(person).label}'s route"
+    data-tip="Walk as far as the floor is laid"
+    disabled={strip[0] is none}
+    on.click={play.walkers.send(person, strip)}
+  >
+    <Icon name={icons.footprints}/>"Walk"
+  </button>
 }
 
 view Chart(play: game, person: Int) {

@@ -40,7 +40,7 @@ test "an impossible route shows what the floor would do instead" {
   tab = open_tab("/")
   lay(tab, "B2", "Carpet")
   lay(tab, "C2", "Carpet")
-  expect tab.texts(of_person("Mia", ".standing")) == ["Impossible on this floor"]
+  expect tab.texts(of_person("Mia", ".standing")) == ["Impossible"]
   expect charges(tab, "Mia") == "1, 2, 3, 4" and tab.texts(of_person("Mia", ".spark")) == ["4"]
   tab.click("Metal")
   expect tab.texts(of_person("Mia", ".standing")) == ["Explained"]

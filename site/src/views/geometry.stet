@@ -30,3 +30,23 @@ pub fn route_path(grid: Grid, route: Route) -> Text {
 // The outline of a spark, around 0, 0.
 pub const starburst =
   "M0-44 10-23 31-31 23-10 44 0 23 10 31 31 10 23 0 44-10 23-31 31-23 10-44 0-23-10-31-31-10-23z"
+
+// The point on that path which is `position` steps from the start.
+pub fn point_along(points: [Point], position: F64) -> Point {
+  last = points.size - 1
+  nearest = position.round().to_int_clamped(0, last)
+  (middle, past) = (points[nearest], position - F64(nearest))
+  if nearest == 0 { return middle.toward(points[1], past) }
+  if nearest == last { return middle.toward(points[last - 1], -past) }
+
+  // This is de Casteljau's construction of the curve across one tile.
+  (entry, exit) = (middle.toward(points[nearest - 1], 0.5), middle.toward(points[nearest + 1], 0.5))
+  share = past + 0.5
+  entry.toward(middle, share).toward(middle.toward(exit, share), share)
+}
+
+test "a walker keeps to the line, and cuts its corners" {
+  points = [Point { x: 0.0, y: 0.0 }, Point { x: 80.0, y: 0.0 }, Point { x: 80.0, y: 80.0 }]
+  places = [0.25, 0.5, 1.0, 1.75, 2.0].map(position => point_along(points, position).text())
+  expect places == ["20 0", "40 0", "70 10", "80 60", "80 80"]
+}

@@ -4,6 +4,7 @@ import ../rules/charge { Material }
 import ../staff { list_text, who }
 import ./flooring { Flooring, flooring_name }
 import ./geometry { Point, center_of, route_path, tile_size }
+import ./walker { Walker }
 
 const corridor_width = 104
 
@@ -21,6 +22,9 @@ pub view Plan(play: game) {
     for tile in 0..play.board.floor.size { <Tile play={play} tile={tile}/> }
     <Cursor at={center_of(play.puzzle.grid.spot_of(play.focus.tile))}/>
     for person in play.puzzle.people() { <Trail play={play} person={person}/> }
+    for walk in play.walkers.walks {
+      <Walker puzzle={play.puzzle} walk={walk} on.finish={play.walkers.finish(walk.id)}/>
+    }
   </svg>
 }
 

@@ -1,0 +1,44 @@
+import test_tabs { css, open_tab, wait }
+import ./playing { lay, solve_lobby }
+
+with test_tabs
+
+test "finishing a route sends its person along it, sparking where they should" {
+  tab = open_tab("/")
+  lay(tab, "B2", "Carpet")
+  expect tab.count(css(".walk")) == 0
+  lay(tab, "C2", "Metal")
+  wait(1s)
+  expect tab.texts(css(".face")) == ["2"] and tab.count(css(".walk .spark")) == 0
+  wait(1.5s)
+  expect tab.texts(css(".walk [transform='translate(250 150)'] .spark")) == ["2"]
+  expect tab.texts(css(".walk [transform='translate(450 150)'] .spark")) == ["1"]
+  wait(2s)
+  expect tab.count(css(".walk")) == 0
+}
+
+test "a walk stops before a gap, and asking twice makes one walker" {
+  tab = open_tab("/")
+  tab.double_click("Walk Mia's route")
+  wait(1.5s)
+  expect tab.texts(css(".face")) == ["1"]
+  expect tab.attribute(css(".face"), "transform") == "translate(50 150)"
+}
+
+test "a walk is called off when its floor changes, and Undo doesn't bring it back" {
+  tab = open_tab("/")
+  tab.click("Walk Otto's route")
+  tab.click("Carpet")
+  expect tab.count(css(".walk")) == 0
+  tab.click("Undo")
+  expect tab.count(css(".walk")) == 0
+}
+
+test "everyone walks after a win, but nobody follows the player upstairs" {
+  tab = open_tab("/")
+  solve_lobby(tab)
+  wait(3.2s)
+  expect tab.texts(css(".walk .spark")) == ["2", "1", "2", "1", "2"]
+  tab.click("Up to floor 2")
+  expect tab.count(css(".walk")) == 0
+}
