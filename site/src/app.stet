@@ -1,7 +1,9 @@
 // Sparks at the Doorknob: work out an office's flooring from the shocks that people got.
 import router
+import widgets/shortcuts
 import widgets/tooltips
 import ./game { game }
+import ./keyboard
 import ./rules/building { FloorNumber }
 import ./saves
 import ./views/chart { Statement }
@@ -23,8 +25,13 @@ fn floor_in(query: Text?) -> FloorNumber? { FloorNumber.of(try (try query).to_in
 
 view Office(number: FloorNumber) {
   live play = game(number)
+  var listener = shortcuts.Listener()
 
-  <div class="office">
+  fn press(key: KeyEvent) {
+    if @listener.press(key, keyboard.commands) is some(order) { keyboard.carry_out(order, @play) }
+  }
+
+  <div class="office" on.keydown={press(event)}>
     <Masthead number={number}/>
     <main>
       <div class="room"><Plan play={@play}/></div>

@@ -5,6 +5,7 @@ import ./rules/board { Board }
 import ./rules/building { FloorNumber }
 import ./rules/charge { Material }
 import ./rules/focus { Focus }
+import ./rules/grid { Heading }
 import ./rules/hint { Hint, hint_for }
 import ./saves { Attempt }
 
@@ -41,6 +42,8 @@ pub helper game(floor_number: FloorNumber) {
   pub fn select(tile: Int) {
     if @puzzle.is_unknown(tile) { @focus = @focus.moved_to(@puzzle, tile) }
   }
+
+  pub fn move_focus(heading: Heading) { @focus = @focus.stepped(@puzzle, heading) }
 
   pub fn follow(person: Int) { @focus = @focus.following(@board, person) }
 

@@ -1,5 +1,6 @@
 // What the player is looking at: one unknown tile, and the people whose routes cross on it.
 import ./board { Board }
+import ./grid { Heading }
 import ./puzzle { Puzzle, gaps }
 
 // `people` is in the order that their charts are shown.
@@ -23,4 +24,13 @@ pub fn Focus.following(self, board: Board, person: Int) -> Focus {
   tile =
     unknown.first_where(tile => board.floor[tile] is none) else unknown.first() else return self
   Focus { tile, people: board.puzzle.people_on(tile).sorted_by(other => other != person) }
+}
+
+// Goes to the next unknown tile that way. It wraps into the next row or column, so that the arrow
+// keys reach every one.
+pub fn Focus.stepped(self, puzzle: Puzzle, heading: Heading) -> Focus {
+  var unknown = gaps(puzzle.given)
+  if heading.down != 0 { unknown.sort_by(tile => puzzle.grid.spot_of(tile).column) }
+  at = unknown.find(@tile) else panic("the focus is always on an unknown tile")
+  @moved_to(puzzle, unknown[(at + heading.across + heading.down).floor_mod(unknown.size)])
 }

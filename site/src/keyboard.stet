@@ -1,0 +1,35 @@
+// The keys that play the game. The help sheet is drawn from the same list.
+import widgets/shortcuts { Command }
+import ./game { game }
+import ./rules/charge { Material }
+import ./rules/grid { Heading }
+
+pub type Order = go(Heading) | lay(Material) | lift | hint | undo | redo
+
+pub const commands: List<Command<Order>> = [
+  Command { id: :lay(:carpet), label: "Lay carpet", keys: "c" },
+  Command { id: :lay(:wood), label: "Lay wood", keys: "w" },
+  Command { id: :lay(:metal), label: "Lay metal", keys: "m" },
+  Command { id: :lift, label: "Lift the tile", keys: "backspace" },
+  Command { id: :hint, label: "Ask for a hint", keys: "h" },
+  Command { id: :go(:west), label: "Move left", keys: "left" },
+  Command { id: :go(:east), label: "Move right", keys: "right" },
+  Command { id: :go(:north), label: "Move up", keys: "up" },
+  Command { id: :go(:south), label: "Move down", keys: "down" },
+  Command { id: :undo, label: "Undo", keys: "mod+z" },
+  Command { id: :redo, label: "Redo", keys: "mod+shift+z" },
+]
+
+pub fn carry_out(order: Order, play: game) {
+  match order {
+    :go(heading) => {
+      play.move_focus(heading)
+      Window.focus("tile-{play.focus.tile}")
+    }
+    :lay(material) => play.lay(material)
+    :lift => play.lift()
+    :hint => play.ask_for_hint()
+    :undo => play.step_back()
+    :redo => play.step_forward()
+  }
+}
