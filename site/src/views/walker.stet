@@ -2,6 +2,7 @@
 import ../parade { Walk }
 import ../rules/puzzle { Puzzle }
 import ../rules/rehearsal { rehearse }
+import ../sound
 import ../staff { who }
 import ./geometry { Point, center_of, point_along, starburst }
 
@@ -27,6 +28,13 @@ pub view Walker(puzzle: Puzzle, walk: Walk, on.finish) {
 
     await sleep(time_to_linger)
     await on.finish()
+  }
+
+  task crackle {
+    restart on @steps_taken
+
+    spark = @footfalls[@steps_taken].spark
+    if spark > 0 { sound.crack(spark) }
   }
 
   <g class="walk" style.color={who(walk.person).color}>
