@@ -6,10 +6,6 @@
 :root {
   --radius: 10px;
   --font-heading: "Iowan Old Style", "Palatino Linotype", Georgia, serif;
-  --background: #0e1324;
-  --card: #171e35;
-  --popover: #171e35;
-  --border: #2c3658;
   --ink: #0b0f1e;
   --paper: #f4f1e8;
   --faint: #9aa6cc;
@@ -18,9 +14,24 @@
   --bad: #ff7d7d;
 }
 
+:root.dark {
+  --background: #0e1324;
+  --card: #171e35;
+  --popover: #171e35;
+  --muted: #1e2745;
+  --secondary: #2c3760;
+  --accent: #36426f;
+  --muted-foreground: #b4bedd;
+  --border: #2c3658;
+}
+
 body {
   min-height: 100dvh;
   background: radial-gradient(120% 70% at 30% 0, #1a2242, var(--background)) no-repeat var(--background);
 }
 
 .swatch { flex: none; width: 2.4rem; height: 2.4rem; border-radius: 6px; }
+
+@media (prefers-reduced-motion: reduce) {
+  * { animation: none !important; transition: none !important; }
+}

@@ -45,14 +45,11 @@ fn sole_witness(board: Board, tile: Int) -> Int? {
 
 pub fn complaint(board: Board) -> Text? {
   people = board.people_who_are(:impossible)
-  first = who(try people.first()).label
-  others = if people.size == 1 {
-    ""
-  } else {
-    ", and nor can {(people.size - 1).with_noun("other", "others")}"
+  match people.size {
+    0 => none
+    1 => "Ouch! {names(people)}'s list can't be completed now. Change a tile on that route."
+    else => "Ouch! The lists of {names(people)} can't be completed now. Check their routes."
   }
-
-  "Ouch! {first}'s list can't be completed now{others}. Change a tile on {first}'s route."
 }
 
 // The lobby has one unknown tile of each material, and a lesson for each.

@@ -1,5 +1,5 @@
 import test_tabs { BrowserTab, css, open_tab }
-import ./playing { lay, selected, solve_lobby, tile }
+import ./playing { lay, selected, tile }
 
 fn coach(tab: BrowserTab) -> Text { tab.texts(css(".coach p"))[0] }
 
@@ -26,9 +26,9 @@ test "a hint points to a tile and then spells it out, which counts once" with te
 test "a broken list is reported, and a hint finds the tile that's to blame" with test_tabs {
   tab = open_tab("/")
   lay(tab, "B2", "Wood")
-  expect coach(tab) == "Ouch! Mia's list can't be completed now. Change a tile on Mia's route."
+  expect coach(tab) == "Ouch! Mia's list can't be completed now. Change a tile on that route."
   tab.click("Metal")
-  expect coach(tab).contains("and nor can 1 other.")
+  expect coach(tab).starts_with("Ouch! The lists of Mia and Otto can't be completed now.")
   lay(tab, "C2", "Metal")
   tab.click("Hint")
   expect coach(tab) == "The lists can't all be completed with B2 as it is. Lift it."

@@ -38,9 +38,9 @@ view Office(number: FloorNumber) {
       <div class="desk">
         if @play.is_solved { <Victory play={@play}/> } else { <Coach play={@play}/> }
         for person in @play.focus.people { <Statement play={@play} person={person}/> }
-        if not @play.is_solved { <Palette play={@play}/> }
-        <Tools play={@play}/>
+        <Palette play={@play}/>
       </div>
+      <Tools play={@play}/>
     </main>
     <tooltips.Tooltips/>
   </div>

@@ -61,9 +61,27 @@ test "the top floor can be solved, and has nothing above it" {
 
 test "a double click on the last tile doesn't leave the floor or start it again" {
   tab = open_tab("/")
+
+  // On a phone, the buttons that do those appear over the materials.
+  tab.resize(375, 740)
   lay(tab, "B2", "Carpet")
   lay(tab, "B3", "Wood")
   tab.click(playing.tile("C2"))
   tab.double_click("Metal")
   expect tab.is_visible("Every spark is explained!")
+}
+
+test "the largest floor fits a phone and a small laptop, with the materials in reach" {
+  tab = open_tab("/?floor=12")
+  for (width, height) in [(340, 640), (900, 600), (1366, 660)] {
+    tab.resize(width, height)
+    expect not tab.overflows_horizontally(css("html"))
+    button = tab.bounding_box("Metal")
+    expect button.x + button.width <= F64(width) and button.y + button.height <= F64(height)
+  }
+}
+
+test "random use never breaks the page" {
+  set_time_limit(2m)
+  open_tab(each("/", "/?floor=4")).run_random_steps(120)
 }

@@ -74,6 +74,7 @@ test "a shock is counted once, stays after Undo, and isn't blamed on a right til
   tab = open_tab("/")
   tab.double_click("Wood")
   lay(tab, "C2", "Metal")
+  expect tab.texts(css(".tally")) == ["1 tile to lay · 1 shock"]
   tab.click("Undo")
   tab.click("Undo")
   solve_lobby(tab)

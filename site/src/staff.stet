@@ -18,7 +18,14 @@ pub fn who(person: Int) -> Person { Person.all[person] }
 
 pub fn Person.initial(self) -> Text { @label.first_bytes(1) }
 
-pub fn names(people: [Int]) -> Text { people.map(person => who(person).label).join(" and ") }
+// Names some people, as in "Mia, Otto and Raj".
+pub fn names(people: [Int]) -> Text {
+  labels = people.map(person => who(person).label)
+  if labels.size <= 2 { return labels.join(" and ") }
+  "{labels[..labels.size - 1].join(", ")} and {labels[labels.size - 1]}"
+}
+
+expect names([0, 1, 2]) == "Mia, Otto and Raj"
 
 pub fn list_text(sparks: [Int], separator: Str = ", ") -> Text {
   sparks.map(spark => "{spark}").join(separator)

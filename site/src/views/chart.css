@@ -26,7 +26,7 @@ h2 { margin: 0; font-size: 1.2rem; color: inherit; }
 text { text-anchor: middle; dominant-baseline: central; }
 .axis, .moves, .charges { pointer-events: none; }
 .axis path { stroke: var(--border); }
-.axis text { fill: var(--faint); font-size: 13px; }
+.axis text { fill: var(--faint); font-size: 12px; }
 
 .band { fill: transparent; }
 .unknown { cursor: pointer; }
@@ -51,3 +51,14 @@ text { text-anchor: middle; dominant-baseline: central; }
 .impossible .spark path { fill: var(--bad); }
 .spark text { fill: var(--ink); font-size: 15px; font-weight: 700; }
 .charges circle { fill: currentColor; stroke: var(--card); stroke-width: 1.5; }
+
+@media (width < 32rem) {
+  header { column-gap: 0.3rem; font-size: 0.8rem; }
+  h2 { font-size: 1rem; }
+  .standing { font-size: 0.75rem; }
+}
+
+/* Beside the plan, both charts share whatever height the rest of the column leaves. */
+@media (width >= 56rem) {
+  .chart { max-height: max(8rem, (100dvh - 22.5rem) / 2); }
+}

@@ -50,7 +50,7 @@ view WalkButton(play: game, person: Int) {
     disabled={strip[0] is none}
     on.click={play.walkers.send(person, strip)}
   >
-    <Icon name={icons.footprints}/>"Walk"
+    <Icon name={icons.footprints}/><span class="wide-only">"Walk"</span>
   </button>
 }
 
@@ -91,11 +91,11 @@ fn describe(steps: [List<Move>]) -> Text {
 
 view Axis(layout: Plot) {
   <g class="axis">
-    <text transform="translate(7 {baseline - 50.0}) rotate(-90)">"charge"</text>
+    <text transform="translate(6 {baseline - 50.0}) rotate(-90)">"charge"</text>
     for charge in 0..=layout.highest {
       <path d="M{layout.x(0.0)} {layout.y(charge)} H{layout.x(F64(layout.columns.size))}"/>
       if layout.has_label(charge) {
-        <text class="level" x="22" y={layout.y(charge)}>"{charge}"</text>
+        <text class="level" x="23" y={layout.y(charge)}>"{charge}"</text>
       }
     }
   </g>

@@ -1,4 +1,6 @@
 .materials {
+  position: sticky;
+  bottom: 0;
   display: grid;
   grid-template-columns: 2.6rem repeat(3, 1fr) auto;
   gap: 0.5rem;
@@ -36,13 +38,19 @@ small { display: block; font-size: 0.72rem; font-weight: 400; color: var(--faint
 .tools { display: flex; flex-wrap: wrap; gap: 0.25rem; align-items: center; }
 .tally { margin: 0 auto 0 0.5rem; font-size: 0.9rem; color: var(--faint); }
 
-@container (width < 34rem) {
-  .material { flex-direction: column; gap: 0.2rem; text-align: center; }
-  .material small { display: none; }
+@container (width < 32rem) {
+  .material { flex-direction: column; gap: 0.2rem; padding-inline: 0; text-align: center; }
+  .material small { font-size: 0.62rem; }
 }
 
 /* On a phone the materials stay under the thumb, while the plan and the charts scroll. */
 @media (width < 56rem) {
   .materials { position: fixed; z-index: 2; inset: auto 0 0; border-radius: 14px 14px 0 0; }
   .material :global(.swatch) { width: 1.7rem; height: 1.7rem; }
+}
+
+@media (width < 32rem) {
+  .materials { gap: 0.3rem; padding: 0.4rem; }
+  .segmented { margin-inline-end: auto; }
+  .tally { flex-basis: 100%; order: 1; }
 }

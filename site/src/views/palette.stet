@@ -18,7 +18,7 @@ pub view Palette(play: game) {
       class="ghost icon"
       aria-label="Lift this tile"
       data-tip="Lift this tile"
-      disabled={laid is none}
+      disabled={laid is none or play.is_solved}
       on.click={play.lift()}
     >
       <Icon name={icons.eraser}/>
@@ -37,6 +37,7 @@ view MaterialButton(play: game, material: Material) {
     aria-label={material.label}
     aria-describedby="about-{material.name}"
     aria-pressed={play.board.floor[play.focus.tile] == some(material)}
+    disabled={play.is_solved}
     on.click={play.lay(material)}
   >
     <Swatch material={material}/>
@@ -67,7 +68,10 @@ view AssistancePicker() {
 pub view Tools(play: game) {
   <div class="tools">
     <AssistancePicker/>
-    <p class="tally">"{gaps(play.board.floor).size.with_noun("tile", "tiles")} to lay"</p>
+    <p class="tally">
+      <span>"{gaps(play.board.floor).size.with_noun("tile", "tiles")} to lay"</span>
+      if play.attempt.shocks > 0 { " · {play.attempt.shocks.with_noun("shock", "shocks")}" }
+    </p>
     <button
       class="ghost icon"
       aria-label="Undo"

@@ -15,6 +15,7 @@ text { text-anchor: middle; dominant-baseline: central; font-weight: 700; }
 .unknown:hover + .seam, .unknown:focus-visible + .seam { fill: #ffffff1c; }
 .sticker { fill: #131a33; }
 .tile text { fill: var(--faint); font-size: 16px; }
+.solved :is(.sticker, .tile text) { opacity: 0; transition: opacity 0.6s; }
 .laid { animation: drop 0.22s ease-out; }
 @keyframes drop { from { scale: 0.6; opacity: 0; } }
 
@@ -29,7 +30,7 @@ text { text-anchor: middle; dominant-baseline: central; font-weight: 700; }
 
 .casing, .line { fill: none; stroke-linecap: round; pointer-events: none; }
 .casing { stroke: var(--ink); stroke-width: 7; opacity: 0.4; transition: 0.2s; }
-.line { stroke: currentColor; stroke-width: 3; opacity: 0.55; transition: 0.2s; }
+.line { stroke: currentColor; stroke-width: 3.5; opacity: 0.7; transition: 0.2s; }
 .shown .casing { stroke-width: 14; opacity: 0.8; }
 .shown .line { stroke-width: 7; opacity: 1; }
 .impossible .line { stroke-dasharray: 5 13; opacity: 1; }

@@ -14,6 +14,7 @@ pub view Plan(play: game) {
 
   <svg
     class="plan"
+    class.solved={play.is_solved}
     viewBox="{-corridor_width} {-corridor_width} {width + margins} {height + margins}"
     role="group"
     aria-label="Floor plan"
