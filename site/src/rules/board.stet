@@ -52,11 +52,15 @@ pub fn Board.people_who_are(self, standing: Standing) -> List<Int> {
 }
 
 pub fn Board.laying(self, tile: Int, material: Material?) -> Board {
+  claim if @puzzle.is_unknown(tile) { result.floor == with_tile(@floor, tile, material) }
+
   Board(@puzzle, with_tile(@floor, tile, material))
 }
 
 // The people whose lists this material would break. One that's broken elsewhere doesn't count.
 pub fn Board.objectors(self, tile: Int, material: Material) -> List<Int> {
+  claim every person in result { @rules_out(person, tile, material) }
+
   lifted = @laying(tile, none)
   @puzzle.people_on(tile)
     .filter(person => lifted.standing(person) == :open and @rules_out(person, tile, material))

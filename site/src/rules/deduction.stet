@@ -7,6 +7,10 @@ import ./puzzle { Puzzle }
 // The floor with one tile changed.
 pub fn with_tile(floor: [Material?], tile: Int, material: Material?) -> List<Material?> {
   require 0 <= tile < floor.size
+  claim result.size == floor.size
+  claim every at in 0..floor.size {
+    result[at] == if at == tile { material } else { floor[at] }
+  }
 
   var changed = List<Material?>()
   changed.extend(floor)
