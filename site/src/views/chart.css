@@ -40,6 +40,8 @@ text { text-anchor: middle; dominant-baseline: central; }
 
 .moves > path { fill: none; stroke: currentColor; stroke-width: 2.5; stroke-dasharray: 5 5; stroke-linecap: round; }
 .certain > path { stroke-width: 4.5; stroke-dasharray: none; }
+.crowded > path { stroke-width: 1.5; }
+.crowded > .metal { opacity: 0.4; }
 .carpet { color: #ff6b8f; }
 .wood { color: #e5a95f; }
 .metal { color: #b4c9e4; }

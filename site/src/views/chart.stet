@@ -155,7 +155,12 @@ view Doorknob(x: F64) {
 view Moves(layout: Plot, column: Int) {
   moves = layout.columns[column]
 
-  <g class="moves" class.certain={moves.size == 1} data-column={column}>
+  <g
+    class="moves"
+    class.certain={moves.size == 1}
+    class.crowded={moves.size > 6}
+    data-column={column}
+  >
     for move in moves key (move.from, move.material) {
       <path class={move.material.name} d={layout.path(column, move)}/>
     }
