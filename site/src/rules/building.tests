@@ -36,3 +36,7 @@ fn initials(number: FloorNumber) -> Text {
 test "floors above the named ones are all in the tower" {
   expect title_of(1) == "Lobby" and title_of(12) == "Penthouse" and title_of(13) == "The Tower"
 }
+
+test "a floor is made again if someone's route has no unknown tile" {
+  expect_playable(each(130, 162))
+}

@@ -21,17 +21,24 @@ pub fn make_puzzle(seed: Int, grid: Grid, people: Int, most_steps: Int) -> Puzzl
   }
 
   var rng = random.new(seed)
-  var routes = List<Route>()
-  while routes.size < people {
-    routes = wander.draw_routes(edit rng, grid, people, most_steps)
-  }
-
-  draft = first_draft(edit rng, grid, routes)
-  var made = improve(edit rng, draft)
   loop {
-    // Wherever deduction still gets stuck, the tile is given away.
+    routes = wander.draw_routes(edit rng, grid, people, most_steps)
+    if routes.size < people { continue }
+    draft = first_draft(edit rng, grid, routes)
+    made = without_guessing(improve(edit rng, draft))
+
+    // A chart is opened from an unknown tile, so everyone needs one.
+    if routes.all(route => route.tiles.any(tile => made.is_unknown(tile))) { return made }
+  }
+}
+
+// Wherever deduction gets stuck, the tile is given away.
+fn without_guessing(take draft: Puzzle) -> Puzzle {
+  var made = draft
+  loop {
     stuck = solve(made).floor.find_where(tile => tile is none) else return made
-    made = Puzzle(grid, routes, made.answer, gaps(made.given).filter(tile => tile != stuck))
+    hidden = gaps(made.given).filter(tile => tile != stuck)
+    made = Puzzle(made.grid, made.routes, made.answer, hidden)
   }
 }
 
