@@ -21,6 +21,8 @@ test "a hint points to a tile and then spells it out, which counts once" with te
   expect tab.is_visible("It took 0 shocks and 1 hint.")
   tab.click("Play again")
   expect coach(tab).starts_with("Everyone keeps getting zapped!")
+  tab.click("Floor 1: Lobby")
+  expect tab.texts(css(".stop small"))[0] == "Solved"
 }
 
 test "a broken list is reported, and a hint finds the tile that's to blame" with test_tabs {

@@ -12,6 +12,9 @@ test "Guided crosses off just the materials that a list can't be completed with"
   expect tab.count(of_person("Mia", ".ruled-out")) == 4
   expect tab.count(of_person("Otto", ".ruled-out")) == 1
   expect tab.count(of_person("Otto", ".selected .metal.ruled-out")) == 1
+
+  // A square is a closed path, and a cross isn't.
+  expect tab.count(of_person("Otto", ".option[d$='z']:not(.ruled-out)")) == 5
 }
 
 test "a cross goes away with the tile that led to it" {

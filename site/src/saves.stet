@@ -38,7 +38,8 @@ pub fn save(attempt: Attempt) {
   })
 }
 
+pub fn Attempt.is_flawless(self) -> Bool { @shocks == 0 and @hints == 0 }
+
 pub fn Attempt.record_win(edit self) {
-  is_flawless = @best == :flawless or (@shocks == 0 and @hints == 0)
-  @best = if is_flawless { :flawless } else { :solved }
+  @best = if @best == :flawless or @is_flawless() { :flawless } else { :solved }
 }

@@ -22,6 +22,7 @@ test "carpet climbs, wood stays level and metal drops" {
   expect tab.attribute(of_person("Otto", "[data-column='2'] .wood"), "d") == "M256 62 L368 62"
   expect tab.attribute(of_person("Otto", "[data-column='3'] .metal"), "d") == "M368 12 L479 112"
   expect tab.count(of_person("Otto", "[data-column='2'] path")) == 2
+  expect tab.attribute(of_person("Otto", ".selected"), "transform") == "translate(312 146)"
   expect tab.count(of_person("Otto", ".certain")) == 2
   expect tab.count(of_person("Otto", ".charges [cx='368']")) == 2
   expect tab.count(of_person("Otto", ".charges [cx='368']:is([cy='12'], [cy='62'])")) == 2
@@ -34,6 +35,7 @@ test "a tile can be picked from a chart, and laying it narrows that chart" {
   expect selected(tab) == "B3" and tab.texts(css(".statement h2")) == ["Raj", "Otto"]
   tab.click("Wood")
   expect charges(tab, "Otto") == "0, 1, 2, 2"
+  expect tab.attribute(of_person("Otto", ".selected .flooring"), "data-material") == "wood"
 }
 
 test "an impossible route shows what the floor would do instead" {

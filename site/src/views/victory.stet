@@ -20,6 +20,6 @@ pub view Victory(play: game) {
 }
 
 fn summary(attempt: Attempt) -> Text {
-  if attempt.shocks == 0 and attempt.hints == 0 { return "Flawless: no shocks and no hints." }
+  if attempt.is_flawless() { return "Flawless: no shocks and no hints." }
   "It took {attempt.shocks.with_noun("shock", "shocks")} and {attempt.hints.with_noun("hint", "hints")}."
 }
