@@ -23,7 +23,6 @@ pub fn make_puzzle(seed: Int, grid: Grid, people: Int, most_steps: Int) -> Puzzl
   var rng = random.new(seed)
   loop {
     routes = wander.draw_routes(edit rng, grid, people, most_steps)
-    if routes.size < people { continue }
     draft = first_draft(edit rng, grid, routes)
     made = without_guessing(improve(edit rng, draft))
 

@@ -9,8 +9,16 @@ const fewest_steps = 4
 const tries_per_route = 24
 const straight_ahead_weight = 2.5
 
-// Returns up to `count` routes, and fewer only if the room gets too crowded.
+// Starts over until `count` routes fit, so the room has to be large enough for them.
 pub fn draw_routes(edit rng: Rng, grid: Grid, count: Int, most_steps: Int) -> List<Route> {
+  loop {
+    routes = routes_that_fit(edit rng, grid, count, most_steps)
+    if routes.size == count { return routes }
+  }
+}
+
+// Returns up to `count` routes, and fewer only if the room gets too crowded.
+fn routes_that_fit(edit rng: Rng, grid: Grid, count: Int, most_steps: Int) -> List<Route> {
   var routes = List<Route>()
   var traffic = Traffic { grid }
   for _ in 0..count * 4 {
