@@ -1,5 +1,5 @@
 #!/bin/sh
-# Makes and solves every floor in the building. It takes over a minute, so the gate doesn't run it.
+# The gate makes every floor as native code. This makes them all as the JavaScript that a browser
+# runs, and checks that they're the same puzzles. It takes minutes, so the gate doesn't run it.
 cd "$(dirname "$0")/.." || exit 1
-stet eval --for 10m site/src/rules/building.stet \
-  'expect_playable(each(1..=top_floor))'
+stet test --js --thorough site/src/rules/building.tests --only "every floor"
