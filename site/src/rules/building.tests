@@ -1,11 +1,13 @@
 import crc
 import ./deduction { solve }
 import ./puzzle { gaps }
+import ./tracing { expect_traceable }
 
 // The fingerprint that each floor has always had, in order and ten to a line.
 const fingerprints: [u8] = embed "fingerprints.txt"
 
 fn expect_playable(number: FloorNumber, made: Puzzle) {
+  expect_traceable(made.grid, made.routes, room_on(number).most_steps)
   unknown = gaps(made.given)
   expect made.routes.size == room_on(number).people and unknown.size >= made.routes.size
   expect unknown.all(tile => made.people_on(tile).size == 2)
