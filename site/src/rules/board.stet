@@ -1,7 +1,7 @@
 // A puzzle that someone is part of the way through.
 import ./charge { Material, fills, sparks_from, sparks_of }
 import ./completion { can_complete }
-import ./deduction { with_tile }
+import ./deduction { is_possible, with_tile }
 import ./puzzle { Puzzle }
 
 pub type Board { pub readonly puzzle: Puzzle, pub readonly floor: List<Material?> }
@@ -13,6 +13,13 @@ pub type Board { pub readonly puzzle: Puzzle, pub readonly floor: List<Material?
 
 // Starts from `laid`, which may be anything that was saved. What doesn't fit the puzzle is ignored.
 pub fn Board.new(take puzzle: Puzzle, laid: [Material?]) -> Board {
+  claim identical(result.puzzle, puzzle)
+  claim every tile in 0..result.floor.size {
+    if result.puzzle.given[tile] is none {
+      result.floor[tile] == if tile < laid.size { laid[tile] } else { none }
+    }
+  }
+
   var floor = List<Material?>()
   for tile, given in puzzle.given {
     floor.push(if given is none and tile < laid.size { laid[tile] } else { given })
@@ -24,6 +31,8 @@ pub fn Board.new(take puzzle: Puzzle, laid: [Material?]) -> Board {
 pub fn Board.strip(self, person: Int) -> List<Material?> { @puzzle.routes[person].across(@floor) }
 
 pub fn Board.rules_out(self, person: Int, tile: Int, material: Material) -> Bool {
+  claim result == not is_possible(@puzzle, with_tile(@floor, tile, material), person)
+
   deduction.rules_out(@puzzle, @floor, person, tile, material)
 }
 
@@ -33,6 +42,7 @@ pub type Standing = open | explained | impossible
 pub fn Board.standing(self, person: Int) -> Standing {
   require 0 <= person < @puzzle.routes.size
   claim (result == :impossible) == not can_complete(@strip(person), @puzzle.lists[person])
+  claim (result == :impossible) == not is_possible(@puzzle, @floor, person)
   claim if result == :explained { not @strip(person).has(none) }
 
   // With no gaps left, a route is explained just when its sparks are its list, in size and order.
@@ -48,18 +58,43 @@ pub fn Board.standing(self, person: Int) -> Standing {
 }
 
 pub fn Board.people_who_are(self, standing: Standing) -> List<Int> {
+  claim every person: Int {
+    result.has(person) == (0 <= person < @puzzle.routes.size and @standing(person) == standing)
+  }
+
   @puzzle.people().filter(person => @standing(person) == standing)
 }
 
 pub fn Board.laying(self, tile: Int, material: Material?) -> Board {
-  claim if @puzzle.is_unknown(tile) { result.floor == with_tile(@floor, tile, material) }
+  claim identical(result.puzzle, @puzzle)
+  claim result.floor
+    == if @puzzle.given[tile] is none { with_tile(@floor, tile, material) } else { @floor }
 
   Board(@puzzle, with_tile(@floor, tile, material))
 }
 
 // The people whose lists this material would break. One that's broken elsewhere doesn't count.
 pub fn Board.objectors(self, tile: Int, material: Material) -> List<Int> {
+  require @puzzle.is_unknown(tile)
+  spec bare = with_tile(@floor, tile, none)
+  spec tried = with_tile(@floor, tile, material)
   claim every person in result { @rules_out(person, tile, material) }
+  claim every person in 0..@puzzle.routes.size {
+    result.has(person)
+      == (is_possible(@puzzle, bare, person) and not is_possible(@puzzle, tried, person))
+  }
+
+  // No list is broken unnoticed, even one that was explained.
+  claim every person in 0..@puzzle.routes.size {
+    if is_possible(@puzzle, @floor, person) and not is_possible(@puzzle, tried, person) {
+      result.has(person)
+    }
+  } by {
+    deduction.stays_possible(@puzzle, @floor, bare, person)
+  }
+
+  // Nobody objects to the right material, unless some other tile is wrong.
+  claim if fills(@puzzle.answer, tried) { result.is_empty() }
 
   lifted = @laying(tile, none)
   @puzzle.people_on(tile)

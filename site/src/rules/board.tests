@@ -27,3 +27,14 @@ test "a saved floor can't change the given tiles, or the size of the room" {
   board = Board(lobby(), List.filled(40, some(Material.metal)))
   expect board.floor == lobby_with(:metal, :metal, :metal).floor
 }
+
+test "someone objects to a change that would break their list, even once it's explained" {
+  expect lobby_with(none, none, none).objectors(5, :metal) == [0, 1]
+  expect lobby_with(:carpet, :metal, none).objectors(5, :wood) == [0]
+  expect lobby_with(:carpet, :metal, none).objectors(5, :carpet) == []
+}
+
+test "a list that's broken counts against the tile that broke it, and no other" {
+  expect lobby_with(:metal, none, none).objectors(5, :wood) == [0]
+  expect lobby_with(:wood, none, none).objectors(6, :carpet) == [2]
+}

@@ -50,3 +50,9 @@ pub spec fn fills(full: [Material], partial: [Material?]) -> Bool {
   full.size == partial.size
     and every at in 0..full.size { partial[at] is none or partial[at] == some(full[at]) }
 }
+
+// Whether `later` has all that's laid on `earlier`, and perhaps more.
+pub spec fn builds_on(later: [Material?], earlier: [Material?]) -> Bool {
+  later.size == earlier.size
+    and every at in 0..later.size { earlier[at] is none or earlier[at] == later[at] }
+}

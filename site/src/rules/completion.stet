@@ -2,7 +2,7 @@
 //
 // A strip is the flooring along one route, with none for each gap. There are too many ways to fill
 // one to try them all, but only a few states that a walker can be in, so the search follows those.
-import ./charge { Material, fills, sparks_from }
+import ./charge { Material, builds_on, fills, sparks_from }
 
 part completion_lemmas
 
@@ -77,6 +77,8 @@ pub fn Progress.can_finish(self, rest: [Material?], list: [Int]) -> Bool {
 }
 
 pub fn can_complete(strip: [Material?], list: [Int]) -> Bool {
+  claim result == has_ending(Progress {}, strip, list)
+
   // It says no only if there's no way, and yes only if there is one.
   claim if not result {
     every walk: List<Material> { not completes(walk, strip, list) }

@@ -52,3 +52,13 @@ proof fn no_ending_is_made_up(state: Progress, rest: [Material?], list: [Int]) {
     no_ending_is_made_up(next, rest[1..], list)
   }
 }
+
+pub proof fn lifting_breaks_no_list(strip: [Material?], lifted: [Material?], list: [Int]) {
+  require builds_on(strip, lifted)
+  claim if has_ending(Progress {}, strip, list) { has_ending(Progress {}, lifted, list) }
+
+  no_ending_is_made_up(Progress {}, strip, list)
+  if has_ending(Progress {}, strip, list) {
+    no_ending_is_missed(Progress {}, some_ending(Progress {}, strip, list), lifted, list)
+  }
+}

@@ -1,8 +1,10 @@
 // Ruling materials out, and solving a floor by nothing else. The crosses under a chart, the hints
 // and the puzzle maker all come through `rules_out`.
-import ./charge { Material, fills, sparks_from }
-import ./completion { can_complete, completes }
+import ./charge { Material, builds_on, fills, sparks_from }
+import ./completion { Progress, can_complete, completes, has_ending }
 import ./puzzle { Puzzle }
+
+part deduction_lemmas
 
 // The floor with one tile changed.
 pub fn with_tile(floor: [Material?], tile: Int, material: Material?) -> List<Material?> {
@@ -18,6 +20,14 @@ pub fn with_tile(floor: [Material?], tile: Int, material: Material?) -> List<Mat
   changed
 }
 
+// Whether this person's list can still be completed on this floor.
+pub spec fn is_possible(puzzle: Puzzle, floor: [Material?], person: Int) -> Bool {
+  require floor.size == puzzle.given.size and 0 <= person < puzzle.routes.size
+
+  strip = puzzle.routes[person].tiles.map(tile => floor[tile])
+  has_ending(Progress {}, strip, puzzle.lists[person])
+}
+
 // Whether this person's list couldn't be completed with `material` on `tile`, if the rest of the
 // floor stays as it is.
 pub fn rules_out(
@@ -31,6 +41,7 @@ pub fn rules_out(
   require 0 <= person < puzzle.routes.size
   spec tried = with_tile(floor, tile, material)
   claim result == not can_complete(puzzle.routes[person].across(tried), puzzle.lists[person])
+  claim result == not is_possible(puzzle, tried, person)
 
   // However the other gaps are filled, the route's sparks come out wrong.
   claim if result {

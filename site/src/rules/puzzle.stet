@@ -70,6 +70,10 @@ pub fn Puzzle.is_unknown(self, tile: Int) -> Bool {
 pub fn Puzzle.people(self) -> List<Int> { List.filled_by(@routes.size, person => person) }
 
 pub fn Puzzle.people_on(self, tile: Int) -> List<Int> {
+  claim every person: Int {
+    result.has(person) == (0 <= person < @routes.size and @routes[person].tiles.has(tile))
+  }
+
   @people().filter(person => @routes[person].tiles.has(tile))
 }
 
