@@ -7,7 +7,7 @@ import ./rules/charge { Material }
 import ./rules/focus { Focus }
 import ./rules/grid { Heading }
 import ./rules/hint { Hint, hint_for }
-import ./saves { Attempt }
+import ./saves
 
 pub helper game(floor_number: FloorNumber) {
   pub live number = floor_number
@@ -72,7 +72,9 @@ pub helper game(floor_number: FloorNumber) {
     @is_spelled_out = @hint is not none
     found = @hint else hint_for(@board, @focus.tile) else return
     if @hint is none {
-      saves.save(Attempt { ..@attempt, hints: @attempt.hints + 1 })
+      var next = copy @attempt
+      next.record_hint()
+      saves.save(next)
     }
 
     @last_hint = (@board.floor, found)
@@ -81,7 +83,9 @@ pub helper game(floor_number: FloorNumber) {
 
   pub fn play_again() {
     @last_hint = none
-    saves.save(Attempt { number: @number, best: @attempt.best })
+    var next = copy @attempt
+    next.start_over()
+    saves.save(next)
     @focus = Focus(@board)
   }
 
@@ -94,13 +98,9 @@ pub helper game(floor_number: FloorNumber) {
   fn keep(floor: [Material?], is_shock: Bool = false) {
     after = Board(@puzzle, floor)
     @walkers.react(@board, after)
-    var next = Attempt { ..@attempt, laid: floor }
-    if is_shock { next.shocks += 1 }
-    if after.is_solved() {
-      next.record_win()
-      @history.clear()
-    }
-
+    var next = copy @attempt
+    next.record_move(after, is_shock)
+    if after.is_solved() { @history.clear() }
     @last_laid_here = floor
     saves.save(next)
   }

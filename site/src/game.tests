@@ -80,3 +80,13 @@ test "a shock is counted once, stays after Undo, and isn't blamed on a right til
   solve_lobby(tab)
   expect tab.is_visible("It took 1 shock and 0 hints.")
 }
+
+test "shocks add up, and breaking a list that was explained is one" {
+  tab = open_tab("/")
+  lay(tab, "B2", "Metal")
+  lay(tab, "B2", "Carpet")
+  lay(tab, "C2", "Metal")
+  expect tab.is_visible("Mia felt 2, 1: explained")
+  lay(tab, "B2", "Wood")
+  expect tab.texts(css(".tally")) == ["1 tile to lay · 2 shocks"]
+}

@@ -1,4 +1,4 @@
-import test_tabs { open_tab }
+import test_tabs { css, open_tab }
 import ./playing { flooring, lay, selected, solve_lobby }
 
 with test_tabs
@@ -32,4 +32,16 @@ test "a floor can be solved when nothing can be saved" {
   tab.set_storage_full(true)
   solve_lobby(tab)
   expect tab.is_visible("Every spark is explained!")
+}
+
+test "a game that the first release saved goes on where it was" {
+  tab = open_tab("/")
+  laid = `["wood","carpet","carpet","wood","carpet","carpet","metal","carpet","carpet",null,"carpet","wood"]`
+  text = `{"attempts":[{"number":1,"shocks":3,"hints":2,"best":"flawless","laid":` + laid + "}]}"
+  tab.store(:local, "floors", text)
+  tab.reload()
+  lay(tab, "B3", "Wood")
+  expect tab.is_visible("It took 3 shocks and 2 hints.")
+  tab.click("Floor 1: Lobby")
+  expect tab.texts(css(".stop small"))[0] == "Flawless"
 }

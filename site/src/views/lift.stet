@@ -2,8 +2,9 @@
 import icons { Icon }
 import router
 import widgets/dialog
+import ../rules/attempt { Attempt }
 import ../rules/building { FloorNumber, named_floors, title_of, top_floor }
-import ../saves { Attempt }
+import ../saves
 
 pub fn go_to_floor(number: FloorNumber) { router.push("?floor={number}") }
 

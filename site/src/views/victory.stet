@@ -1,7 +1,7 @@
 // What takes the place of the advice once a floor is solved.
 import ../game { game }
+import ../rules/attempt { Attempt }
 import ../rules/building { FloorNumber }
-import ../saves { Attempt }
 import ./lift { go_to_floor }
 
 pub view Victory(play: game) {

@@ -1,0 +1,54 @@
+// How someone is doing on one floor. This is what's saved.
+import json { Json }
+import ./board { Board }
+import ./building { FloorNumber }
+import ./charge { Material }
+
+// A floor is flawless if it was solved with no shocks and no hints.
+pub type Result = unsolved | solved | flawless
+Result is Json
+
+pub type Attempt {
+  pub readonly number: FloorNumber,
+  pub readonly laid: List<Material?> = [],
+  pub readonly shocks: Int = 0,
+  pub readonly hints: Int = 0,
+  pub readonly best: Result = :unsolved,
+}
+  // Nothing takes away a player's best result.
+  claim every method { @number == old @number and Int(@best) >= Int(old @best) }
+  // Only a new game takes back a shock or a hint.
+  claim every method except [start_over] { @shocks >= old @shocks and @hints >= old @hints }
+
+pub Attempt is Json
+
+pub fn Attempt.new(number: FloorNumber) -> Attempt { Attempt { number } }
+
+pub fn Attempt.is_flawless(self) -> Bool { @shocks == 0 and @hints == 0 }
+
+// Records any change to the floor, including an Undo.
+pub fn Attempt.record_move(edit self, after: Board, is_shock: Bool) {
+  claim @laid == after.floor and @hints == old @hints
+  claim @shocks - old @shocks == if is_shock { 1 } else { 0 }
+  claim (@best != :unsolved) == (old @best != :unsolved or after.is_solved())
+  claim (@best == :flawless)
+    == (old @best == :flawless or (after.is_solved() and @shocks == 0 and @hints == 0))
+
+  @laid = after.floor
+  if is_shock { @shocks += 1 }
+  if after.is_solved() {
+    @best = if @best == :flawless or @is_flawless() { :flawless } else { :solved }
+  }
+}
+
+pub fn Attempt.record_hint(edit self) {
+  claim identical(self, Attempt { ..old self, hints: @hints }) and @hints == old @hints + 1
+
+  @hints += 1
+}
+
+pub fn Attempt.start_over(edit self) {
+  claim @laid.is_empty() and @shocks == 0 and @hints == 0 and @best == old @best
+
+  self = Attempt { number: @number, best: @best }
+}
