@@ -1,4 +1,5 @@
-// What the charge could be at every step of a route. This is what a chart draws.
+// What the charge could be at every step of a route. This is what a chart draws. It has a column
+// for each tile, and then one for the doorknob, which releases a charge just as metal does.
 import ./charge { Material, fills, sparks_from }
 import ./completion { Progress, allows, completes, has_ending, step_all }
 
@@ -19,21 +20,23 @@ pub spec fn charge_at(walk: [Material], steps: Int) -> Int {
   }
 }
 
-// Whether these moves include the one that `walk` makes onto its tile at `at`.
-pub spec fn shows(moves: [Move], walk: [Material], at: Int) -> Bool {
-  any move in moves {
-    move.from == charge_at(walk, at) and walk.get(at) == some(move.material)
-  }
+// Whether this is the move that `walk` makes in the column `at`.
+pub spec fn makes(walk: [Material], at: Int, move: Move) -> Bool {
+  move.from == charge_at(walk, at) and move.material == (walk.get(at) else Material.metal)
 }
 
-// For each tile, the moves onto it that are part of some way to complete the list.
+pub spec fn shows(moves: [Move], walk: [Material], at: Int) -> Bool {
+  any move in moves { makes(walk, at, move) }
+}
+
+// For each column, the moves that are part of some way to complete the list.
 pub fn moves_that_fit(strip: [Material?], list: [Int]) -> List<List<Move>> {
-  claim result.size == strip.size
+  claim result.size == strip.size + 1
 
   // The chart never hides something that could have happened.
   claim every walk: List<Material> {
     if completes(walk, strip, list) {
-      every at in 0..strip.size { shows(result[at], walk, at) }
+      every at in 0..=strip.size { shows(result[at], walk, at) }
     }
   }
 
@@ -58,6 +61,13 @@ pub fn moves_that_fit(strip: [Material?], list: [Int]) -> List<List<Move>> {
     states = step_all(states, tile, list)
   }
 
+  prove every walk: List<Material> {
+    if completes(walk, strip, list) { ends_at_door(walk, list) }
+  } by {
+    progress_keeps_to_list(walk, list, walk.size)
+  }
+
+  steps.push(moves_from(states, :metal, [], list))
   steps
 }
 
@@ -84,21 +94,63 @@ fn moves_from(states: [Progress], tile: Material?, rest: [Material?], list: [Int
   moves
 }
 
-// For each tile, the moves that the flooring allows, whatever the list says.
+// For each column, the moves that the flooring allows, whatever the list says.
 pub fn moves_by_flooring(strip: [Material?]) -> List<List<Move>> {
+  claim result.size == strip.size + 1
+  claim every walk: List<Material> {
+    if fills(walk, strip) {
+      every at in 0..=strip.size { shows(result[at], walk, at) }
+    }
+  }
+
   var steps = List<List<Move>>()
-  var charges = Set.of([0])
-  for tile in strip {
-    var moves = List<Move>()
-    for from in charges {
-      for material in Material.all {
-        if allows(tile, material) { moves.push(Move { from, material }) }
+  var charges: List<Int> = [0]
+  for at, tile in strip {
+    invariant steps.size == at
+    invariant every walk: List<Material> {
+      if fills(walk, strip) {
+        (any from in charges { from == charge_at(walk, at) })
+          and every done in 0..at { shows(steps[done], walk, done) }
       }
     }
 
-    charges = Set.of(moves.map(move => move.to()))
+    moves = moves_onto(charges, tile)
+    charges = charges_after(moves)
     steps.push(moves)
   }
 
+  steps.push(moves_onto(charges, :metal))
   steps
+}
+
+fn moves_onto(charges: [Int], tile: Material?) -> List<Move> {
+  claim every from in charges {
+    every material in Material.all {
+      if allows(tile, material) { result.has(Move { from, material }) }
+    }
+  }
+
+  var moves = List<Move>()
+  for from in charges {
+    for material in Material.all {
+      if allows(tile, material) { moves.push(Move { from, material }) }
+    }
+  }
+
+  moves
+}
+
+// The charges that these moves lead to, smallest first. A chart has a dot for each.
+pub fn charges_after(moves: [Move]) -> List<Int> {
+  claim every move in moves { result.has(move.to()) }
+  claim every reached in result {
+    any move in moves { move.to() == reached }
+  }
+
+  var charges = List<Int>()
+  for move in moves {
+    if not charges.has(move.to()) { charges.push(move.to()) }
+  }
+
+  charges.sorted()
 }

@@ -15,6 +15,12 @@ spec fn goes_on(walk: [Material], strip: [Material?], list: [Int], at: Int) -> B
     and has_ending(next, strip[at + 1..], list)
 }
 
+// The search sees that the doorknob finishes the walk's list.
+spec fn ends_at_door(walk: [Material], list: [Int]) -> Bool {
+  last = progress_at(walk, list, walk.size)
+  last.charge == charge_at(walk, walk.size) and has_ending(last.after(:metal, list), [], list)
+}
+
 proof fn every_step_goes_on(walk: [Material], strip: [Material?], list: [Int], at: Int) {
   require completes(walk, strip, list) and 0 <= at < walk.size
   claim goes_on(walk, strip, list, at)

@@ -3,11 +3,11 @@ import icons { Icon }
 import ../game { game }
 import ../preferences
 import ../rules/charge { Material }
-import ../rules/outlook { Move }
+import ../rules/outlook { Move, charges_after }
 import ../staff { list_text, who }
 import ./flooring { Flooring }
 import ./geometry { starburst }
-import ./plot { Plot, baseline, charges_after, chart_width }
+import ./plot { Plot, baseline, chart_width }
 
 const strip_middle = baseline + 34.0
 
@@ -72,7 +72,7 @@ view Chart(play: game, person: Int) {
     class="chart"
     viewBox="0 0 {chart_width} {strip_middle + 42.0}"
     role="img"
-    aria-label={describe(@steps)}
+    aria-label={describe(@steps[..@strip.size])}
   >
     for step in 0..@strip.size {
       <Step play={play} person={person} step={step} layout={@layout}/>

@@ -1,5 +1,5 @@
 // Where things go on a chart. Each tile has a column, and so does the doorknob.
-import ../rules/outlook { Move }
+import ../rules/outlook { Move, charges_after }
 import ./geometry { Point }
 
 pub const chart_width = 600.0
@@ -12,20 +12,11 @@ const most_labels = 6
 
 pub data Plot { columns: List<List<Move>>, highest: Int }
 
-// The doorknob releases a charge just as metal does, so its column is drawn as metal.
-pub fn Plot.new(steps: [List<Move>], sparks: [Int]) -> Plot {
-  at_door = charges_after(steps.last() else []).map(from => Move { from, material: :metal })
-  charges = steps.flat_map(moves => charges_after(moves)) + sparks
-  Plot { columns: steps + [at_door], highest: max(charges.max() else 1, 1) }
-}
+pub fn Plot.new(columns: [List<Move>], sparks: [Int]) -> Plot {
+  claim result.columns == columns
 
-pub fn charges_after(moves: [Move]) -> List<Int> {
-  var charges = List<Int>()
-  for move in moves {
-    if not charges.has(move.to()) { charges.push(move.to()) }
-  }
-
-  charges.sorted()
+  charges = columns.flat_map(moves => charges_after(moves)) + sparks
+  Plot { columns, highest: max(charges.max() else 1, 1) }
 }
 
 pub fn Plot.column_width(self) -> F64 {
