@@ -40,7 +40,7 @@ proof fn charge_is_released(charge: Int, walk: [Material]) {
   }
 }
 
-proof fn no_ending_is_made_up(state: Progress, rest: [Material?], list: [Int]) {
+pub proof fn no_ending_is_made_up(state: Progress, rest: [Material?], list: [Int]) {
   spec walk = some_ending(state, rest, list)
   claim if has_ending(state, rest, list) {
     fills(walk, rest)

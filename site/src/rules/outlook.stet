@@ -4,6 +4,7 @@ import ./charge { Material, fills, sparks_from }
 import ./completion { Progress, allows, completes, has_ending, step_all }
 
 part outlook_lemmas
+part outlook_witnesses
 
 // One line of a chart: stepping onto `material` with a charge of `from`.
 pub data Move { from: Int, material: Material }
@@ -29,6 +30,21 @@ pub spec fn shows(moves: [Move], walk: [Material], at: Int) -> Bool {
   any move in moves { makes(walk, at, move) }
 }
 
+// A walk that a proof can put together.
+pub spec data Way { walk: [Material] }
+
+// Whether some way of filling the gaps makes this move.
+pub spec fn could_happen(move: Move, at: Int, strip: [Material?]) -> Bool {
+  any way: Way { fills(way.walk, strip) and makes(way.walk, at, move) }
+}
+
+// Whether some way of completing the list makes this move.
+pub spec fn could_fit(move: Move, at: Int, strip: [Material?], list: [Int]) -> Bool {
+  any way: Way {
+    completes(way.walk, strip, list) and makes(way.walk, at, move)
+  }
+}
+
 // For each column, the moves that are part of some way to complete the list.
 pub fn moves_that_fit(strip: [Material?], list: [Int]) -> List<List<Move>> {
   claim result.size == strip.size + 1
@@ -40,6 +56,12 @@ pub fn moves_that_fit(strip: [Material?], list: [Int]) -> List<List<Move>> {
     }
   }
 
+  // Nor does it show something that couldn't.
+  claim every at in 0..=strip.size {
+    every move in result[at] { could_fit(move, at, strip, list) }
+  }
+
+  proof arrives_by([], Progress {}, strip, list)
   var steps = List<List<Move>>()
   var states: List<Progress> = [Progress {}]
   for at, tile in strip {
@@ -51,6 +73,12 @@ pub fn moves_that_fit(strip: [Material?], list: [Int]) -> List<List<Move>> {
       }
     }
 
+    invariant every state in states { could_arrive(state, at, strip, list) }
+    invariant every done in 0..at {
+      every move in steps[done] { could_fit(move, done, strip, list) }
+    }
+
+    proof fitting_moves_are_real(states, at, strip, list)
     prove every walk: List<Material> {
       if completes(walk, strip, list) { goes_on(walk, strip, list, at) }
     } by {
@@ -67,6 +95,7 @@ pub fn moves_that_fit(strip: [Material?], list: [Int]) -> List<List<Move>> {
     progress_keeps_to_list(walk, list, walk.size)
   }
 
+  proof fitting_moves_are_real(states, strip.size, strip, list)
   steps.push(moves_from(states, :metal, [], list))
   steps
 }
@@ -77,6 +106,12 @@ fn moves_from(states: [Progress], tile: Material?, rest: [Material?], list: [Int
       if allows(tile, material) and has_ending(state.after(material, list), rest, list) {
         result.has(Move { from: state.charge, material })
       }
+    }
+  }
+
+  claim every move in result {
+    allows(tile, move.material) and any state in states {
+      state.charge == move.from and has_ending(state.after(move.material, list), rest, list)
     }
   }
 
@@ -103,6 +138,11 @@ pub fn moves_by_flooring(strip: [Material?]) -> List<List<Move>> {
     }
   }
 
+  claim every at in 0..=strip.size {
+    every move in result[at] { could_happen(move, at, strip) }
+  }
+
+  proof carries_by([], 0, strip)
   var steps = List<List<Move>>()
   var charges: List<Int> = [0]
   for at, tile in strip {
@@ -114,11 +154,18 @@ pub fn moves_by_flooring(strip: [Material?]) -> List<List<Move>> {
       }
     }
 
+    invariant every from in charges { could_carry(from, at, strip) }
+    invariant every done in 0..at {
+      every move in steps[done] { could_happen(move, done, strip) }
+    }
+
+    proof allowed_moves_are_real(charges, at, strip)
     moves = moves_onto(charges, tile)
     charges = charges_after(moves)
     steps.push(moves)
   }
 
+  proof allowed_moves_are_real(charges, strip.size, strip)
   steps.push(moves_onto(charges, :metal))
   steps
 }
@@ -129,6 +176,8 @@ fn moves_onto(charges: [Int], tile: Material?) -> List<Move> {
       if allows(tile, material) { result.has(Move { from, material }) }
     }
   }
+
+  claim every move in result { charges.has(move.from) and allows(tile, move.material) }
 
   var moves = List<Move>()
   for from in charges {
