@@ -97,6 +97,7 @@ pub fn Board.objectors(self, tile: Int, material: Material) -> List<Int> {
   claim if fills(@puzzle.answer, tried) { result.is_empty() }
 
   lifted = @laying(tile, none)
+  prove identical(lifted.floor, bare)
   @puzzle.people_on(tile)
     .filter(person => lifted.standing(person) == :open and @rules_out(person, tile, material))
 }

@@ -1,7 +1,9 @@
 // The office block. A floor's number is its seed, so it's the same puzzle for everyone.
+import ./charge { Material }
+import ./deduction { needs_no_guessing, solves }
 import ./grid { Grid }
 import ./lobby { lobby }
-import ./maker { make_puzzle }
+import ./maker { make_puzzle, without_guessing }
 import ./puzzle { Puzzle }
 
 pub const top_floor = 999
@@ -34,7 +36,13 @@ fn room_on(number: FloorNumber) -> Room {
 }
 
 pub fn puzzle_on(number: FloorNumber) -> Puzzle {
+  // These hold for the lobby too, though it's drawn by hand.
+  claim needs_no_guessing(result)
+  claim every full: List<Material> {
+    solves(full, result, result.given) == (full == result.answer)
+  }
+
   room = room_on(number)
-  if room == :lobby { return lobby() }
+  if room == :lobby { return without_guessing(lobby()) }
   make_puzzle(number, Grid { columns: room.columns, rows: room.rows }, room.people, room.most_steps)
 }

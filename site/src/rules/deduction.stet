@@ -6,9 +6,14 @@ import ./puzzle { Puzzle }
 
 part deduction_lemmas
 
+pub spec fn trying(floor: [Material?], tile: Int, material: Material?) -> [Material?] {
+  range_list(0, floor.size).map(at => if at == tile { material } else { floor[at] })
+}
+
 // The floor with one tile changed.
 pub fn with_tile(floor: [Material?], tile: Int, material: Material?) -> List<Material?> {
   require 0 <= tile < floor.size
+  claim result == trying(floor, tile, material)
   claim result.size == floor.size
   claim every at in 0..floor.size {
     result[at] == if at == tile { material } else { floor[at] }
@@ -61,9 +66,29 @@ pub spec fn solves(full: [Material], puzzle: Puzzle, floor: [Material?]) -> Bool
   fills(full, floor) and puzzle.is_explained_by(full)
 }
 
+// Whether the list of anyone who crosses this tile rules the material out.
+pub spec fn is_ruled_out(
+  puzzle: Puzzle,
+  floor: [Material?],
+  tile: Int,
+  material: Material,
+) -> Bool {
+  require floor.size == puzzle.given.size and 0 <= tile < floor.size
+
+  any person in 0..puzzle.routes.size {
+    puzzle.routes[person].tiles.has(tile)
+      and not is_possible(puzzle, trying(floor, tile, material), person)
+  }
+}
+
 // The materials that nobody's list rules out for this tile.
 pub fn candidates(puzzle: Puzzle, floor: [Material?], tile: Int) -> List<Material> {
   require floor.size == puzzle.given.size and 0 <= tile < floor.size
+  claim every material in Material.all {
+    result.has(material) == not is_ruled_out(puzzle, floor, tile, material)
+  }
+
+  claim every at in 1..result.size { Int(result[at - 1]) < Int(result[at]) }
 
   // A material that a solution needs is never eliminated.
   claim every full: List<Material> {
@@ -81,6 +106,29 @@ pub fn candidates(puzzle: Puzzle, floor: [Material?], tile: Int) -> List<Materia
   left
 }
 
+// Whether this is a gap on which every material but the answer's is ruled out.
+pub spec fn is_forced(puzzle: Puzzle, floor: [Material?], tile: Int) -> Bool {
+  require floor.size == puzzle.given.size and 0 <= tile < floor.size
+
+  floor[tile] is none and every material in Material.all {
+    material == puzzle.answer[tile] or is_ruled_out(puzzle, floor, tile, material)
+  }
+}
+
+// Whether all that's laid is right, and nothing more can be deduced.
+pub spec fn is_dead_end(puzzle: Puzzle, floor: [Material?]) -> Bool {
+  builds_on(floor, puzzle.given)
+    and fills(puzzle.answer, floor)
+    and every tile in 0..floor.size { not is_forced(puzzle, floor, tile) }
+}
+
+// Whichever right tiles someone lays, in any order, another can be deduced until the floor is full.
+pub spec fn needs_no_guessing(puzzle: Puzzle) -> Bool {
+  every floor: List<Material?> {
+    if is_dead_end(puzzle, floor) { not floor.has(none) }
+  }
+}
+
 pub data Deduction { tile: Int, material: Material }
 
 // Each gap that has only one material left.
@@ -93,8 +141,25 @@ pub fn deductions(puzzle: Puzzle, floor: [Material?]) -> List<Deduction> {
     }
   }
 
+  claim if fills(puzzle.answer, floor) {
+    every tile in 0..floor.size {
+      is_forced(puzzle, floor, tile) == any found in result { found.tile == tile }
+    }
+  }
+
   var forced = List<Deduction>()
   for tile in 0..floor.size {
+    invariant if fills(puzzle.answer, floor) {
+      (every found in forced {
+        0 <= found.tile < tile and is_forced(puzzle, floor, found.tile)
+      })
+        and every done in 0..tile {
+          if is_forced(puzzle, floor, done) {
+            any found in forced { found.tile == done }
+          }
+        }
+    }
+
     if floor[tile] is none and candidates(puzzle, floor, tile) is [material] {
       forced.push(Deduction { tile, material })
     }
@@ -114,10 +179,27 @@ pub fn solve(puzzle: Puzzle) -> Solving {
     if solves(full, puzzle, puzzle.given) { fills(full, result.floor) }
   }
 
+  claim every stuck: List<Material?> {
+    if is_dead_end(puzzle, stuck) { builds_on(stuck, result.floor) }
+  }
+
   var floor = puzzle.given, rounds = 0
   loop {
+    invariant fills(puzzle.answer, floor)
+    invariant every stuck: List<Material?> {
+      if is_dead_end(puzzle, stuck) { builds_on(stuck, floor) }
+    }
+
     forced = deductions(puzzle, floor)
     if forced.is_empty() { return Solving { floor, rounds } }
+    prove every stuck: List<Material?> {
+      every found in forced {
+        if is_dead_end(puzzle, stuck) { stuck[found.tile] == some(found.material) }
+      }
+    } by {
+      stays_forced(puzzle, floor, stuck, found.tile)
+    }
+
     for found in forced { floor[found.tile] = found.material }
     rounds += 1
   }

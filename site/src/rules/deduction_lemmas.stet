@@ -20,3 +20,33 @@ pub proof fn stays_possible(puzzle: Puzzle, before: [Material?], after: [Materia
     )
   }
 }
+
+proof fn stays_ruled_out(
+  puzzle: Puzzle,
+  floor: [Material?],
+  later: [Material?],
+  tile: Int,
+  material: Material,
+) {
+  require floor.size == puzzle.given.size and 0 <= tile < floor.size and builds_on(later, floor)
+  claim if is_ruled_out(puzzle, floor, tile, material) {
+    is_ruled_out(puzzle, later, tile, material)
+  }
+
+  (fewer, more) = (trying(floor, tile, material), trying(later, tile, material))
+  prove every person in 0..puzzle.routes.size {
+    if is_possible(puzzle, more, person) { is_possible(puzzle, fewer, person) }
+  } by {
+    stays_possible(puzzle, more, fewer, person)
+  }
+}
+
+proof fn stays_forced(puzzle: Puzzle, floor: [Material?], later: [Material?], tile: Int) {
+  require floor.size == puzzle.given.size and 0 <= tile < floor.size and builds_on(later, floor)
+  require is_forced(puzzle, floor, tile)
+  claim later[tile] is not none or is_forced(puzzle, later, tile)
+
+  stays_ruled_out(puzzle, floor, later, tile, :carpet)
+  stays_ruled_out(puzzle, floor, later, tile, :wood)
+  stays_ruled_out(puzzle, floor, later, tile, :metal)
+}

@@ -1,7 +1,7 @@
 // Makes a puzzle from a seed. A random search proposes the floor, and the solver has the last word.
 import random { Rng }
 import ./charge { Material }
-import ./deduction { solve, solves }
+import ./deduction { needs_no_guessing, solve, solves }
 import ./grid { Grid }
 import ./puzzle { Puzzle, Route, gaps }
 import ./wander
@@ -15,6 +15,8 @@ const mix: List<Material> = [:carpet, :wood, :carpet, :metal]
 
 // The room has to be large enough for this many people.
 pub fn make_puzzle(seed: Int, grid: Grid, people: Int, most_steps: Int) -> Puzzle {
+  claim needs_no_guessing(result)
+
   // A player who explains every list has found the answer, and not some other floor.
   claim every full: List<Material> {
     if solves(full, result, result.given) { full == result.answer }
@@ -32,7 +34,12 @@ pub fn make_puzzle(seed: Int, grid: Grid, people: Int, most_steps: Int) -> Puzzl
 }
 
 // Wherever deduction gets stuck, the tile is given away.
-fn without_guessing(take draft: Puzzle) -> Puzzle {
+pub fn without_guessing(take draft: Puzzle) -> Puzzle {
+  claim needs_no_guessing(result)
+  claim every full: List<Material> {
+    if solves(full, result, result.given) { full == result.answer }
+  }
+
   var made = draft
   loop {
     stuck = solve(made).floor.find_where(tile => tile is none) else return made
