@@ -21,10 +21,13 @@ pub helper game(floor_number: FloorNumber) {
   pub var history = undo.History<List<Material?>>.new()
   var last_laid_here = @board.floor
 
-  // A hint shows only while the floor is as it was when the hint was asked for.
+  // A hint shows only while the floor is as it was when the hint was asked for. It never shows in a
+  // game that has counted no hints, such as a new one that another tab has started.
   var last_hint: (List<Material?>, Hint)? = none
 
-  pub live hint: Hint? = if @last_hint is some((floor, given)) and floor == @board.floor {
+  pub live hint: Hint? = if @last_hint is some((floor, given))
+      and floor == @board.floor
+      and @attempt.hints > 0 {
     given
   } else {
     none

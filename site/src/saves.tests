@@ -45,3 +45,13 @@ test "a game that the first release saved goes on where it was" {
   tab.click("Floor 1: Lobby")
   expect tab.texts(css(".stop small"))[0] == "Flawless"
 }
+
+test "a hint from the last game isn't free in one that another tab has started" {
+  (first, second) = (open_tab("/"), open_tab("/"))
+  first.click("Hint")
+  solve_lobby(second)
+  second.click("Play again")
+  first.press("h")
+  solve_lobby(first)
+  expect first.is_visible("It took 0 shocks and 1 hint.")
+}
