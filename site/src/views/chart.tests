@@ -1,5 +1,8 @@
-import test_tabs { css, open_tab }
+import test_tabs { css, open_blank_tab, open_tab }
 import ../playing { charges, lay, of_person, selected }
+import ../preferences { Assistance }
+import ../referee { Referee }
+import ../rules/building { puzzle_on }
 
 with test_tabs
 
@@ -46,4 +49,50 @@ test "an impossible route shows what the floor would do instead" {
   expect charges(tab, "Mia") == "1, 2, 3, 4" and tab.texts(of_person("Mia", ".spark")) == ["4"]
   tab.click("Metal")
   expect tab.texts(of_person("Mia", ".standing")) == ["Explained"]
+}
+
+test "a list is shown in the order that it was felt, and not by size" {
+  tab = open_tab("/")
+  tab.click(playing.tile("C2"))
+  expect tab.texts(of_person("Mia", ".sparks li")) == ["2", "1"]
+  expect tab.texts(of_person("Raj", ".sparks li")) == ["1", "2"]
+}
+
+// Opens a saved game, and has the referee read it back at these tiles with each level of help.
+fn expect_drawn(number: Int, referee: Referee, tiles: [Int]) {
+  tab = open_blank_tab()
+  laid =
+    referee.floor.map(tile => if tile is some(material) { "\"{material.name}\"" } else { "null" })
+  tab.store(:local, "floors", `{"attempts":[{"number":` + "{number},\"laid\":[{laid.join(",")}]}]}")
+  tab.visit("/")
+  for tile in tiles {
+    tab.click(playing.tile(referee.name_of(tile)))
+    for help in Assistance.all {
+      tab.click(help.label)
+      referee.expect_shown(tab, help)
+    }
+  }
+}
+
+test "every state of the lobby has the lists, charts and crosses that the brief gives it" {
+  lobby = puzzle_on(1)
+  choices: List<Material?> = [none, :carpet, :wood, :metal]
+  var referee = Referee { puzzle: lobby, floor: lobby.given }
+  for tile in [5, 6, 9] { referee.floor[tile] = choices[each(0..4)] }
+  expect_drawn(1, referee, referee.unknown())
+}
+
+test "the largest floor, half laid, has the lists, charts and crosses that the brief gives it" {
+  set_time_limit(2m)
+  penthouse = puzzle_on(12)
+  var referee = Referee { puzzle: penthouse, floor: penthouse.given }
+  for at, tile in referee.unknown() {
+    if at % 2 == 0 { referee.floor[tile] = penthouse.answer[tile] }
+  }
+
+  // This is a tile on each route.
+  tiles = penthouse.routes.filter_map(
+    route => route.tiles.first_where(tile => penthouse.is_unknown(tile))
+  )
+  expect_drawn(12, referee, tiles)
 }
