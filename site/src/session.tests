@@ -1,0 +1,218 @@
+// Plays random games in two tabs, beside a plain account of what should happen.
+import random { Rng }
+import test_tabs { BrowserTab, css, open_tab }
+import ./playing
+import ./preferences { Assistance }
+import ./referee { Referee }
+import ./rules/building { puzzle_on }
+import ./rules/charge { Material }
+import ./staff { who }
+
+// `pick` counts through the unknown tiles, and `finish` lays the answer on each of them.
+type Step =
+  | lay(pick: Int, material: Material)
+  | lift(pick: Int)
+  | lift_all
+  | undo
+  | redo
+  | hint
+  | finish
+  | play_again
+  | choose(Assistance)
+  | reload
+  | switch_tabs
+
+// Half of the steps lay a tile, so that there's something to undo or to be shocked by.
+fn random_step(edit rng: Rng) -> Step {
+  pick = rng.below(100)
+  match rng.below(24) {
+    0 => :lift(pick)
+    1 => :lift_all
+    2 | 3 => :undo
+    4 => :redo
+    5 => :hint
+    6 => :finish
+    7 | 8 => :play_again
+    9 => :choose(Assistance.all[rng.below(3)])
+    10 => :reload
+    11 => :switch_tabs
+    else => :lay(pick, Material.all[rng.below(3)])
+  }
+}
+
+// What one tab has to itself. `hinted` is the floor that its last hint was about, and the tile.
+data Seat {
+  tab: BrowserTab,
+  past: List<List<Material?>> = [],
+  future: List<List<Material?>> = [],
+  hinted: (List<Material?>, Int)? = none,
+}
+
+data Session {
+  referee: Referee,
+  here: Seat,
+  there: Seat,
+  help: Assistance = :classic,
+  shocks: Int = 0,
+  hints: Int = 0,
+  wins: List<Text> = [],
+}
+
+fn Seat.forget_moves(edit self) { (@past, @future) = ([], []) }
+
+fn Session.is_won(self) -> Bool {
+  @referee.floor == @referee.puzzle.answer.map(material => some(material))
+}
+
+fn Session.play(edit self, step: Step) {
+  (tab, unknown) = (@here.tab, @referee.unknown())
+  match step {
+    :lay(pick, material) => @put(unknown[pick % unknown.size], material)
+    :lift(pick) => @put(unknown[pick % unknown.size], none)
+    :lift_all => if not @is_won() and @referee.floor != @referee.puzzle.given {
+      tab.click("Lift all your tiles")
+      @move_to(copy @referee.puzzle.given)
+    }
+    :undo => {
+      tab.press("ctrl+z")
+      earlier = @here.past.pop() else return
+      @here.future.push(@referee.floor)
+      @show(earlier)
+    }
+    :redo => {
+      tab.press("ctrl+shift+z")
+      later = @here.future.pop() else return
+      @here.past.push(@referee.floor)
+      @show(later)
+    }
+    :hint => @ask_for_hint()
+    :finish => for tile in unknown { @put(tile, @referee.puzzle.answer[tile]) }
+    :play_again => if @is_won() {
+      tab.click("Play again")
+      (@shocks, @hints, @here.hinted) = (0, 0, none)
+      @show(copy @referee.puzzle.given)
+    }
+    :choose(help) => {
+      tab.click(help.label)
+      @help = help
+    }
+    :reload => {
+      tab.reload()
+      @here = Seat { tab }
+    }
+    :switch_tabs => (@here, @there) = (@there, @here)
+  }
+}
+
+fn Session.put(edit self, tile: Int, material: Material?) {
+  @here.tab.click(playing.tile(@referee.name_of(tile)))
+  @here.tab.press(material?.name.first_bytes(1) else "backspace")
+  if @is_won() or @referee.floor[tile] == material { return }
+  if material is some(laid) and not @referee.shocked_by(tile, laid).is_empty() { @shocks += 1 }
+  @move_to(@referee.trying(tile, material).floor)
+}
+
+fn Session.move_to(edit self, take floor: List<Material?>) {
+  @here.past.push(@referee.floor)
+  @here.future.clear()
+  @show(floor)
+}
+
+fn Session.show(edit self, take floor: List<Material?>) {
+  @referee.floor = floor
+  @there.forget_moves()
+  if @is_won() {
+    @here.forget_moves()
+    @wins.push(if @shocks + @hints == 0 { "Flawless" } else { "Solved" })
+  }
+}
+
+// Asks twice, and checks that the reasons are true and leave only the answer.
+fn Session.ask_for_hint(edit self) {
+  (tab, referee) = (@here.tab, @referee)
+  for _ in 0..2 { tab.press("h") }
+  if @is_won() { return }
+  tile = referee.selected_in(tab)
+  if @hints == 0 or @here.hinted != some((referee.floor, tile)) { @hints += 1 }
+  @here.hinted = (referee.floor, tile)
+
+  (said, name, answer) =
+    (tab.texts(css(".coach p"))[0], referee.name_of(tile), referee.puzzle.answer)
+  mistakes = referee.unknown().filter(at => (referee.floor[at] else answer[at]) != answer[at])
+  if not mistakes.is_empty() {
+    expect mistakes.has(tile) and said.ends_with("with {name} as it is. Lift it.")
+    return
+  }
+
+  reasons = said.strip_suffix(". So {name} is {answer[tile].name}.") else panic("the hint is wrong")
+  var left = Material.all.filter(material => material != answer[tile])
+  for reason in reasons.split_text(", and ") {
+    person = referee.crossers(tile).first_where(other => reason.starts_with(who(other).label))
+      else panic("the hint names someone who doesn't cross its tile")
+    refused = Material.all.filter(material => referee.trying(tile, material).is_broken(person))
+    expect reason.ends_with(
+      "'s list rules out {refused.map(material => material.name).join(" and ")}"
+    )
+    left.retain(material => not refused.has(material))
+  }
+
+  expect referee.floor[tile] is none and left.is_empty()
+}
+
+fn Session.expect_shown(self, seat: Seat) {
+  @referee.expect_shown(seat.tab, @help)
+  expect seat.tab.is_disabled("Undo") == seat.past.is_empty()
+  expect seat.tab.is_disabled("Redo") == seat.future.is_empty()
+
+  (shocks, hints) = (@shocks.with_noun("shock", "shocks"), @hints.with_noun("hint", "hints"))
+  to_lay = "{@referee.floor.count(tile => tile is none).with_noun("tile", "tiles")} to lay"
+  expect seat.tab.texts(css(".tally"))
+    == [if @shocks == 0 { to_lay } else { "{to_lay} · {shocks}" }]
+
+  summary = if @shocks + @hints == 0 {
+    "Flawless: no shocks and no hints."
+  } else {
+    "It took {shocks} and {hints}."
+  }
+
+  expect seat.tab.texts(css(".victory p")).first() == if @is_won() { some(summary) } else { none }
+}
+
+fn expect_agreement(number: Int, steps: [Step]) {
+  puzzle = puzzle_on(number)
+  var session = Session {
+    referee: Referee { puzzle, floor: puzzle.given },
+    here: Seat { tab: open_tab("/?floor={number}") },
+    there: Seat { tab: open_tab("/?floor={number}") },
+  }
+
+  for step in steps {
+    session.play(step)
+    session.expect_shown(session.here)
+  }
+
+  session.expect_shown(session.there)
+  if not session.wins.is_empty() {
+    session.there.tab.click(css("button.floor"))
+    best = if session.wins.has("Flawless") { "Flawless" } else { "Solved" }
+    expect session.there.tab.texts(css(".stop small"))[number - 1] == best
+  }
+}
+
+// A game takes some seconds, so there are only a dozen.
+test "random games on the first four floors agree with the plain account" with test_tabs {
+  set_time_limit(2m)
+  seed = each(0..12)
+  var rng = random.new(seed), steps = List<Step>()
+  for _ in 0..24 { steps.push(random_step(edit rng)) }
+  expect_agreement(1 + seed % 4, steps)
+}
+
+test "three games in a row, with every kind of step, agree with the plain account" with test_tabs {
+  set_time_limit(2m)
+  expect_agreement(each(1, 3), [
+    :choose(:guided), :hint, :lay(0, :metal), :lay(0, :wood), :lay(1, :wood), :hint, :undo, :undo,
+    :redo, :lift(0), :hint, :lay(2, :metal), :switch_tabs, :lay(2, :carpet), :lift_all, :reload,
+    :finish, :play_again, :finish, :lay(0, :wood), :hint, :switch_tabs, :play_again, :hint, :finish,
+  ])
+}
