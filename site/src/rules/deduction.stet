@@ -6,6 +6,7 @@ import ./puzzle { Puzzle }
 
 part deduction_lemmas
 
+// This is `with_tile`, for other spec functions to use.
 pub spec fn trying(floor: [Material?], tile: Int, material: Material?) -> [Material?] {
   range_list(0, floor.size).map(at => if at == tile { material } else { floor[at] })
 }
@@ -179,13 +180,13 @@ pub fn solve(puzzle: Puzzle) -> Solving {
     if solves(full, puzzle, puzzle.given) { fills(full, result.floor) }
   }
 
+  // No player gets stuck sooner than this does.
   claim every stuck: List<Material?> {
     if is_dead_end(puzzle, stuck) { builds_on(stuck, result.floor) }
   }
 
   var floor = puzzle.given, rounds = 0
   loop {
-    invariant fills(puzzle.answer, floor)
     invariant every stuck: List<Material?> {
       if is_dead_end(puzzle, stuck) { builds_on(stuck, floor) }
     }

@@ -46,7 +46,10 @@ proof fn stays_forced(puzzle: Puzzle, floor: [Material?], later: [Material?], ti
   require is_forced(puzzle, floor, tile)
   claim later[tile] is not none or is_forced(puzzle, later, tile)
 
-  stays_ruled_out(puzzle, floor, later, tile, :carpet)
-  stays_ruled_out(puzzle, floor, later, tile, :wood)
-  stays_ruled_out(puzzle, floor, later, tile, :metal)
+  // Whatever was ruled out still is.
+  prove every material in Material.all {
+    if is_ruled_out(puzzle, floor, tile, material) { is_ruled_out(puzzle, later, tile, material) }
+  } by {
+    stays_ruled_out(puzzle, floor, later, tile, material)
+  }
 }

@@ -61,7 +61,6 @@ pub fn moves_that_fit(strip: [Material?], list: [Int]) -> List<List<Move>> {
     every move in result[at] { could_fit(move, at, strip, list) }
   }
 
-  proof arrives_by([], Progress {}, strip, list)
   var steps = List<List<Move>>()
   var states: List<Progress> = [Progress {}]
   for at, tile in strip {
@@ -73,10 +72,8 @@ pub fn moves_that_fit(strip: [Material?], list: [Int]) -> List<List<Move>> {
       }
     }
 
+    // Some way of filling the tiles so far leads to each state.
     invariant every state in states { could_arrive(state, at, strip, list) }
-    invariant every done in 0..at {
-      every move in steps[done] { could_fit(move, done, strip, list) }
-    }
 
     proof fitting_moves_are_real(states, at, strip, list)
     prove every walk: List<Material> {
@@ -95,7 +92,6 @@ pub fn moves_that_fit(strip: [Material?], list: [Int]) -> List<List<Move>> {
     progress_keeps_to_list(walk, list, walk.size)
   }
 
-  proof fitting_moves_are_real(states, strip.size, strip, list)
   steps.push(moves_from(states, :metal, [], list))
   steps
 }
@@ -142,7 +138,6 @@ pub fn moves_by_flooring(strip: [Material?]) -> List<List<Move>> {
     every move in result[at] { could_happen(move, at, strip) }
   }
 
-  proof carries_by([], 0, strip)
   var steps = List<List<Move>>()
   var charges: List<Int> = [0]
   for at, tile in strip {
@@ -154,10 +149,8 @@ pub fn moves_by_flooring(strip: [Material?]) -> List<List<Move>> {
       }
     }
 
+    // Some way of filling the tiles so far leads to each charge.
     invariant every from in charges { could_carry(from, at, strip) }
-    invariant every done in 0..at {
-      every move in steps[done] { could_happen(move, done, strip) }
-    }
 
     proof allowed_moves_are_real(charges, at, strip)
     moves = moves_onto(charges, tile)
@@ -165,7 +158,6 @@ pub fn moves_by_flooring(strip: [Material?]) -> List<List<Move>> {
     steps.push(moves)
   }
 
-  proof allowed_moves_are_real(charges, strip.size, strip)
   steps.push(moves_onto(charges, :metal))
   steps
 }

@@ -29,8 +29,6 @@ spec fn carries(start: [Material], carried: Int, strip: [Material?]) -> Bool {
 proof fn carries_by(start: [Material], carried: Int, strip: [Material?]) {
   require carries(start, carried, strip)
   claim could_carry(carried, start.size, strip)
-
-  prove carries(Way { walk: start }.walk, carried, strip)
 }
 
 proof fn allowed_moves_are_real(charges: [Int], at: Int, strip: [Material?]) {
@@ -92,13 +90,6 @@ spec fn arrives(start: [Material], state: Progress, strip: [Material?], list: [I
   }
 }
 
-proof fn arrives_by(start: [Material], state: Progress, strip: [Material?], list: [Int]) {
-  require arrives(start, state, strip, list)
-  claim could_arrive(state, start.size, strip, list)
-
-  prove arrives(Way { walk: start }.walk, state, strip, list)
-}
-
 proof fn fitting_moves_are_real(states: [Progress], at: Int, strip: [Material?], list: [Int]) {
   require 0 <= at <= strip.size
   require every state in states { could_arrive(state, at, strip, list) }
@@ -145,21 +136,12 @@ proof fn go_on(
   claim is_real_if_it_fits(state, material, start.size, strip, list)
 
   next = state.after(material, list) else return
-  move = Move { from: state.charge, material }
-  if start.size == strip.size {
-    if has_ending(next, [], list) { fits_by(start, [], state, move, start.size, strip, list) }
-    return
-  }
+  if start.size == strip.size { return }
 
   longer = start + [material]
   arrives_a_step_later(start, state, material, next, strip, list)
-  arrives_by(longer, next, strip, list)
   if has_ending(next, strip[longer.size..], list) {
-    rest = completion.some_ending(next, strip[longer.size..], list)
     completion.no_ending_is_made_up(next, strip[longer.size..], list)
-    later_steps_change_no_charge(start, [material], start.size)
-    later_steps_change_no_charge(longer, rest, start.size)
-    fits_by(longer, rest, next, move, start.size, strip, list)
   }
 }
 
@@ -185,23 +167,4 @@ proof fn arrives_a_step_later(
     prove sparks_from(0, start + whole.walk)
       == list[..state.felt] + sparks_from(state.charge, whole.walk)
   }
-}
-
-proof fn fits_by(
-  start: [Material],
-  rest: [Material],
-  state: Progress,
-  move: Move,
-  at: Int,
-  strip: [Material?],
-  list: [Int],
-) {
-  require arrives(start, state, strip, list) and fills(rest, strip[start.size..])
-  require sparks_from(state.charge, rest) == list[state.felt..] and makes(start + rest, at, move)
-  claim could_fit(move, at, strip, list)
-
-  prove sparks_from(0, start + Way { walk: rest }.walk) == list
-
-  way = Way { walk: start + rest }
-  prove completes(way.walk, strip, list) and makes(way.walk, at, move)
 }
