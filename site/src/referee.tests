@@ -72,6 +72,7 @@ pub fn Referee.expect_shown(self, tab: BrowserTab, help: Assistance) {
     == @crossers(tile).map(person => "{who(person).label}").sorted()
   for person in @crossers(tile) {
     expect tab.texts(of_person(who(person).label, ".sparks li")) == @listed(person)
+    @expect_strip(tab, person)
     @expect_chart(tab, person, help)
     @expect_crosses(tab, person, help)
   }
@@ -101,6 +102,17 @@ fn Referee.expect_plan(self, tab: BrowserTab) {
     expect tab.count(css(".trail.{standing} [aria-label='{label}']")) == 1
     expect tags[person] == @listed(person).join("·")
   }
+}
+
+// The flooring under a chart is what's laid, and doesn't give the answer away.
+fn Referee.expect_strip(self, tab: BrowserTab, person: Int) {
+  var swatches = List<Text>()
+  for step, tile in @puzzle.routes[person].tiles {
+    material = @floor[tile]?.name else "unknown"
+    swatches.push(".step:nth-of-type({step + 1}) [data-material='{material}']")
+  }
+
+  expect tab.count(of_person(who(person).label, ":is({swatches.join(", ")})")) == swatches.size
 }
 
 // Reads back each line and spark, including the doorknob's.

@@ -1,4 +1,6 @@
 import test_tabs { css, open_tab }
+import ../rules/building { puzzle_on }
+import ../staff { who }
 
 with test_tabs
 
@@ -31,4 +33,34 @@ test "the routes through the selected tile stand out, and a door picks its own" 
   expect tab.texts(css(".shown .door")) == ["M", "O"]
   tab.click(css(".door", text: "R"))
   expect tab.texts(css(".shown .door")) == ["M", "R"]
+}
+
+// A tile is 100 units wide.
+fn middle_of(column: Int, row: Int) -> Text { "{100 * column + 50} {100 * row + 50}" }
+
+test "a large plan has each tile in its place, and each route over its own tiles" {
+  number = each(11, 12)
+  (tab, made) = (open_tab("/?floor={number}"), puzzle_on(number))
+  columns = made.grid.columns
+  middles = List.filled_by(made.given.size, tile => middle_of(tile % columns, tile / columns))
+  for tile, given in made.given {
+    drawn = css(".plan > [transform='translate({middles[tile]})'] .flooring")
+    expect tab.attribute(drawn, "data-material") == (given?.name else "unknown")
+  }
+
+  for person, route in made.routes {
+    (start, door) =
+      (middle_of(route.start.column, route.start.row), middle_of(route.door.column, route.door.row))
+    trail = ".plan > g:nth-of-type({middles.size + person + 1})"
+    expect tab.texts(css("{trail} .person > text")) == [who(person).initial()]
+    expect tab.attribute(css("{trail} .person"), "transform") == "translate({start})"
+    expect tab.attribute(css("{trail} .door"), "transform") == "translate({door})"
+
+    // The line has a curve for each tile, which bends toward that tile's middle.
+    line = tab.attribute(css("{trail} .line"), "d") else ""
+    curves = line.split('Q').list()[1..]
+    expect line.starts_with("M{start} ") and line.ends_with(" L{door}")
+    expect curves.size == route.tiles.size
+    for step, tile in route.tiles { expect curves[step].starts_with("{middles[tile]} ") }
+  }
 }
