@@ -43,7 +43,11 @@ test "doing what the hints say solves a floor, even where it takes two lists" wi
   for _ in 0..20 {
     tab.click("Hint")
     takes_both = coach(tab).starts_with("It takes both")
-    if takes_both { joint_hints += 1 }
+    if takes_both {
+      joint_hints += 1
+      expect tab.texts(css(".statement h2")).all(name => coach(tab).contains(name))
+    }
+
     tab.click("Tell me")
     expect coach(tab).contains(", and ") == takes_both
     said = Material.all.filter(

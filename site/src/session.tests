@@ -6,7 +6,7 @@ import ./preferences { Assistance }
 import ./referee { Referee }
 import ./rules/building { puzzle_on }
 import ./rules/charge { Material }
-import ./staff { who }
+import ./staff { Person, who }
 
 // `pick` counts through the unknown tiles, and `finish` lays the answer on each of them.
 type Step =
@@ -127,11 +127,19 @@ fn Session.show(edit self, take floor: List<Material?>) {
   }
 }
 
+fn named_by_coach(tab: BrowserTab) -> List<Int> {
+  said = tab.texts(css(".coach p"))[0]
+  Person.all.filter(person => said.contains(person.label)).map(person => Int(person))
+}
+
 // Asks twice, and checks that the reasons are true and leave only the answer.
 fn Session.ask_for_hint(edit self) {
   (tab, referee) = (@here.tab, @referee)
-  for _ in 0..2 { tab.press("h") }
+  tab.press("h")
   if @is_won() { return }
+  nudged = named_by_coach(tab)
+  tab.press("h")
+  expect named_by_coach(tab) == nudged
   tile = referee.selected_in(tab)
   if @hints == 0 or @here.hinted != some((referee.floor, tile)) { @hints += 1 }
   @here.hinted = (referee.floor, tile)
@@ -163,6 +171,11 @@ fn Session.expect_shown(self, seat: Seat) {
   @referee.expect_shown(seat.tab, @help)
   expect seat.tab.is_disabled("Undo") == seat.past.is_empty()
   expect seat.tab.is_disabled("Redo") == seat.future.is_empty()
+
+  // A complaint names everyone whose list is broken, unless a hint has taken its place.
+  broken = @referee.puzzle.people().filter(person => @referee.is_broken(person))
+  is_hinted = @hints > 0 and seat.hinted is some((floor, _)) and floor == @referee.floor
+  if not broken.is_empty() and not is_hinted { expect named_by_coach(seat.tab) == broken }
 
   (shocks, hints) = (@shocks.with_noun("shock", "shocks"), @hints.with_noun("hint", "hints"))
   to_lay = "{@referee.floor.count(tile => tile is none).with_noun("tile", "tiles")} to lay"
