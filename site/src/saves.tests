@@ -55,3 +55,19 @@ test "a hint from the last game isn't free in one that another tab has started" 
   solve_lobby(first)
   expect first.is_visible("It took 0 shocks and 1 hint.")
 }
+
+test "a move keeps every other floor's game, and makes its own the last played" {
+  tab = open_tab("/")
+  games = List.filled_by(999, at => `{"number":` + "{at + 1}" + `,"shocks":2,"best":"solved"}`)
+  text = `{"attempts":[` + games.join(",") + "]}"
+  tab.store(:local, "floors", text)
+  tab.visit("/?floor=2")
+  tab.click("Wood")
+
+  before = json.decode<Saved>(text).attempts
+  after = json.decode<Saved>(tab.stored(:local, "floors") else "").attempts
+  expect after.size == 999
+  expect after.filter(game => game.number != 2) == before.filter(game => game.number != 2)
+  tab.visit("/")
+  expect tab.is_visible("Floor 2: Mail Room")
+}
