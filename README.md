@@ -21,7 +21,7 @@ It's written in Stet, whose pages are experimental. It has only been tried in Ch
     stet run --watch       # serves the page
     stet prove             # proves the claims
     stet test              # runs the tests
-    slow/every-floor.sh    # makes and solves all 999 floors
+    slow/every-floor.sh    # makes all 999 floors again, as JavaScript
     stet release           # writes the site to site/dist
 
 ## An open question
@@ -33,35 +33,59 @@ the same solution.
 
 ## The rules, and how they're kept
 
-The rules are in site/src/rules, and `sparks_from` in charge.stet is the brief's rule that the proofs
-go by. Each proof is about calls that return.
+The rules are in site/src/rules. The proofs go by two statements of the brief: `sparks_from` in
+charge.stet for a walk's list, and `charge_at` in outlook.stet for its charge at each step.
 
 **Proved**
 
 - Every puzzle's answer gives each route exactly its list of nonzero sparks, in size and order.
 - A full floor wins if every list matches, and never otherwise.
 - Every unknown tile lies on some route.
-- A route rules a material out only if no way of filling its other gaps gives its list, with the
+- A route rules a material out just when no way of filling its other gaps gives its list, with the
   laid tiles as they are. The search that decides this never misses a way, or makes one up.
-- A generated floor has exactly one solution.
-- The steps worked out for a Guided or Classic chart include those of every way to complete the list.
-- A hint never picks a wrong material, or calls a right tile a mistake.
-- No move and no saved game can change a given tile.
+- Every floor, including the lobby, has exactly one solution and needs no guessing. Whichever right
+  tiles you've laid, the lists settle another.
+- The steps worked out for a Guided or Classic chart are exactly those of the ways to complete the
+  list, and for an Expert chart, those of the ways to fill the gaps. That includes the doorknob.
+- Someone objects to a material just when their list could be completed with that tile lifted, but
+  not with the material on it. So no tile breaks a list without an objection, and nobody objects
+  while all your tiles are right.
+- Recording a shock or a hint adds one to its count, and only starting over lowers either. A win is
+  recorded as flawless just when both are zero, and nothing that's recorded lowers your best result.
+- A hint picks a wrong tile if there is one. Otherwise it picks a gap that the lists settle, with the
+  right material, and prefers the selected tile. There's always a hint while a gap is left.
+- A walk has the right charge and spark at each step, and ends before the first gap or at the door.
+- No move and no saved game can change a given tile, and laying a tile changes no other.
+
+**Where the proofs stop**
+
+- Each is about calls that return, so none says that a floor can be made, or that nothing panics.
+  `stet prove` lists three functions that it assumes to return. Indexes, sums and `require` lines that
+  the compiler can't prove are checked at run time.
+- The maker gives a tile away wherever deduction gets stuck. That it leaves any to solve is only tested.
+- None covers game.stet, the saves or what a view draws. So it's only tested that an objection becomes
+  a shock and a cross, that a hint is counted, and that each level of help gets the right chart.
 
 **Only tested**
 
-- Every floor can be made, and solved without guessing. Its unknown tiles are each on two routes,
-  every route has one, and its answer gives everyone a spark at the doorknob. The tests try 16 floors, and the
-  slow script tries them all.
-- The lobby, which is drawn by hand, has one solution. All its fillings are tried.
-- Routes go from tile to neighboring tile, and never run along each other.
-- A chart has no step that couldn't happen, and an Expert chart has every step that could. Both are
-  compared with trying every filling.
-- All that the page draws, says and saves: the plan, the charts, the crosses, the hints' words, the
-  walks, the counts, Undo, the keys and two tabs at once. Sound is run, but nothing checks how it sounds.
+- All 999 floors can be made. On each, every route has an unknown tile, every unknown tile is on two
+  routes, and the answer gives everyone a spark at the doorknob. Routes go from tile to neighboring
+  tile, and never run along each other.
+- The lists, the charts' lines and sparks, and the crosses are read back from the page, and compared
+  with trying every filling (referee.tests). That's done for all 64 states of the lobby and one of the
+  largest floor, at each level of help. The plan's tiles and routes are read back on three floors.
+- Fourteen games are played in two tabs, beside a plain account of them (session.tests). That checks
+  the counts, Undo, the hints' reasons, the best result and reloading.
+- The keys, the lift, the animation and the saves have example tests. Sound is run, but nothing checks
+  how it sounds.
 
-A floor's number is its seed, so a change to maker.stet, wander.stet or the solver can change the
-puzzles under people's saved games. A test pins two of them.
+The tabs in those tests take turns. A browser has no lock on its storage, so if two tabs save within
+a few milliseconds, one move may be lost.
+
+A floor's number is its seed, so a change to building.stet, maker.stet, wander.stet or the solver can
+change the puzzles under people's saved games. A test compares every floor's room, routes, lists, given
+tiles and answer with its checksum in fingerprints.txt. It runs as native code, so after such a change
+run slow/every-floor.sh too.
 
 ## Stet's parts
 
