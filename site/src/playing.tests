@@ -1,5 +1,5 @@
 // Steps and questions that the page tests share.
-import test_tabs { BrowserTab, css }
+import test_tabs { BrowserTab, css, open_blank_tab }
 
 pub fn tile(name: Str) -> Text { css(".plan .tile[aria-label^='{name},']") }
 
@@ -32,4 +32,16 @@ pub fn solve_lobby(tab: BrowserTab) {
   lay(tab, "B2", "Carpet")
   lay(tab, "C2", "Metal")
   lay(tab, "B3", "Wood")
+}
+
+pub fn saved_text(tab: BrowserTab) -> Text? { tab.stored(:local, "floors") }
+
+// Plays on in another tab, whose saves `tab` isn't told of.
+pub fn while_frozen(tab: BrowserTab, play: fn(BrowserTab)) {
+  other = open_blank_tab(browser: "elsewhere")
+  other.store(:local, "floors", saved_text(tab))
+  other.visit(tab.address())
+  play(other)
+  tab.store(:local, "floors", saved_text(other), is_heard: false)
+  other.close()
 }

@@ -1,5 +1,5 @@
 import test_tabs { css, open_tab }
-import ./playing { flooring, lay, selected, solve_lobby }
+import ./playing { flooring, lay, selected, solve_lobby, while_frozen }
 
 with test_tabs
 
@@ -70,4 +70,13 @@ test "a move keeps every other floor's game, and makes its own the last played" 
   expect after.filter(game => game.number != 2) == before.filter(game => game.number != 2)
   tab.visit("/")
   expect tab.is_visible("Floor 2: Mail Room")
+}
+
+test "a tab that hasn't heard of a flawless win doesn't erase it" {
+  tab = open_tab("/")
+  while_frozen(tab, other => solve_lobby(other))
+  tab.click("Wood")
+  tab.reload()
+  tab.click("Floor 1: Lobby")
+  expect tab.texts(css(".stop small"))[0] == "Flawless"
 }
