@@ -77,7 +77,7 @@ pub helper game(floor_number: FloorNumber) {
     if @hint is none {
       var next = copy @attempt
       next.record_hint()
-      saves.save(next)
+      _ = saves.save(@attempt, next)
     }
 
     @last_hint = (@board.floor, found)
@@ -88,7 +88,7 @@ pub helper game(floor_number: FloorNumber) {
     @last_hint = none
     var next = copy @attempt
     next.start_over()
-    saves.save(next)
+    _ = saves.save(@attempt, next)
     @focus = Focus(@board)
   }
 
@@ -105,6 +105,6 @@ pub helper game(floor_number: FloorNumber) {
     next.record_move(after, is_shock)
     if after.is_solved() { @history.clear() }
     @last_laid_here = floor
-    saves.save(next)
+    _ = saves.save(@attempt, next)
   }
 }

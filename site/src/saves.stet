@@ -1,25 +1,18 @@
 // What's kept in the browser between visits.
-import json { Json }
 import storage
 import ./rules/attempt { Attempt }
 import ./rules/building { FloorNumber }
+import ./rules/saved { Saved }
 
-// The floor that was played most recently comes last.
-data Saved { attempts: List<Attempt> = [] }
-Saved is Json
+live floors = storage.slot("floors", Saved())
 
-live saved = storage.slot("floors", Saved {})
-
-pub live floors_played = @saved.value.attempts.map(attempt => attempt.number)
+pub live floors_played = @floors.value.attempts.map(attempt => attempt.number)
 pub live last_played: FloorNumber = @floors_played.last() else 1
 
-pub fn attempt_on(number: FloorNumber) -> Attempt {
-  @saved.value.attempts.first_where(attempt => attempt.number == number) else Attempt(number)
-}
+pub fn attempt_on(number: FloorNumber) -> Attempt { @floors.value.attempt_on(number) }
 
-pub fn save(attempt: Attempt) {
-  @saved.change(it => {
-    it.attempts.retain(other => other.number != attempt.number)
-    it.attempts.push(attempt)
-  })
+pub fn save(seen: Attempt, next: Attempt) -> Bool {
+  proved require next.number == seen.number and Int(next.best) >= Int(seen.best)
+
+  @floors.change(it => it.record(seen, next))
 }

@@ -1,0 +1,37 @@
+// The player's games on every floor.
+import json { Json }
+import ./attempt { Attempt }
+import ./building { FloorNumber }
+
+// The floor that was played most recently comes last.
+pub type Saved { pub readonly attempts: List<Attempt> = [] }
+  // No save takes away a best result, on any floor.
+  claim every method {
+    every number: FloorNumber {
+      Int(@attempt_on(number).best) >= Int(old @attempt_on(number).best)
+    }
+  }
+
+pub Saved is Json
+
+pub fn Saved.new() -> Saved { Saved {} }
+
+pub fn Saved.attempt_on(self, number: FloorNumber) -> Attempt {
+  @attempts.first_where(attempt => attempt.number == number) else Attempt(number)
+}
+
+// Saves `next`, which is what a player made of the game that they had `seen`.
+pub fn Saved.record(edit self, seen: Attempt, next: Attempt) -> Bool {
+  proved require next.number == seen.number and Int(next.best) >= Int(seen.best)
+
+  // Nothing is overwritten that the player hadn't seen, on this floor or any other.
+  claim result == (old @attempt_on(seen.number) == seen)
+  claim every number: FloorNumber {
+    @attempt_on(number)
+      == if result and number == next.number { next } else { old @attempt_on(number) }
+  }
+
+  @attempts.retain(other => other.number != next.number)
+  @attempts.push(next)
+  true
+}
