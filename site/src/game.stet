@@ -77,7 +77,7 @@ pub helper game(floor_number: FloorNumber) {
     if @hint is none {
       var next = copy @attempt
       next.record_hint()
-      _ = saves.save(@attempt, next)
+      if not saves.save(@attempt, next) { return }
     }
 
     @last_hint = (@board.floor, found)
@@ -99,12 +99,16 @@ pub helper game(floor_number: FloorNumber) {
   }
 
   fn keep(floor: [Material?], is_shock: Bool = false) {
-    after = Board(@puzzle, floor)
-    @walkers.react(@board, after)
+    (before, after) = (@board, Board(@puzzle, floor))
     var next = copy @attempt
     next.record_move(after, is_shock)
+    if not saves.save(@attempt, next) {
+      @history.clear()
+      return
+    }
+
+    @walkers.react(before, after)
     if after.is_solved() { @history.clear() }
     @last_laid_here = floor
-    _ = saves.save(@attempt, next)
   }
 }

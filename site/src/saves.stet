@@ -11,6 +11,8 @@ pub live last_played: FloorNumber = @floors_played.last() else 1
 
 pub fn attempt_on(number: FloorNumber) -> Attempt { @floors.value.attempt_on(number) }
 
+// Returns false if another tab has changed the game since it was `seen`. This tab then catches up
+// instead, so that nobody is judged on a floor that they weren't shown.
 pub fn save(seen: Attempt, next: Attempt) -> Bool {
   proved require next.number == seen.number and Int(next.best) >= Int(seen.best)
 

@@ -1,6 +1,6 @@
 import json
 import test_tabs { css, open_tab }
-import ./playing { flooring, lay, selected, solve_lobby, while_frozen }
+import ./playing { flooring, lay, saved_text, selected, solve_lobby, while_frozen }
 
 with test_tabs
 
@@ -80,4 +80,28 @@ test "a tab that hasn't heard of a flawless win doesn't erase it" {
   tab.reload()
   tab.click("Floor 1: Lobby")
   expect tab.texts(css(".stop small"))[0] == "Flawless"
+}
+
+test "whatever is pressed in a tab that's behind, it catches up and erases nothing" {
+  tab = open_tab("/")
+  for key in ["w", "c", "m", "ctrl+z"] { tab.press(key) }
+  while_frozen(tab, other => lay(other, "C2", "Wood"))
+  newest = saved_text(tab)
+  tab.click(each("Metal", "Lift this tile", "Lift all your tiles", "Undo", "Redo", "Hint"))
+  expect saved_text(tab) == newest and tab.texts(css(".tally")) == ["1 tile to lay · 3 shocks"]
+  expect tab.is_disabled("Undo") and tab.is_disabled("Redo") and tab.count(css(".hinting")) == 0
+  solve_lobby(tab)
+  expect tab.is_visible("It took 3 shocks and 0 hints.")
+}
+
+test "Play again in a tab that's behind doesn't wipe the game that's now going on" {
+  tab = open_tab("/")
+  solve_lobby(tab)
+  while_frozen(tab, other => {
+    other.click("Play again")
+    lay(other, "B2", "Carpet")
+  })
+
+  tab.click("Play again")
+  expect tab.is_visible("2 tiles to lay")
 }

@@ -31,6 +31,7 @@ pub fn Saved.record(edit self, seen: Attempt, next: Attempt) -> Bool {
       == if result and number == next.number { next } else { old @attempt_on(number) }
   }
 
+  if @attempt_on(seen.number) != seen { return false }
   @attempts.retain(other => other.number != next.number)
   @attempts.push(next)
   true
