@@ -105,3 +105,15 @@ test "Play again in a tab that's behind doesn't wipe the game that's now going o
   tab.click("Play again")
   expect tab.is_visible("2 tiles to lay")
 }
+
+test "a hint from the last game isn't paid for by a different one in the new game" {
+  (first, second) = (open_tab("/"), open_tab("/"))
+  first.click("Hint")
+  solve_lobby(second)
+  second.click("Play again")
+  second.press("left")
+  second.click("Hint")
+  first.press("h")
+  solve_lobby(first)
+  expect first.texts(css(".victory p")) == ["It took 0 shocks and 2 hints."]
+}
