@@ -89,7 +89,7 @@ fn Session.play(edit self, step: Step) {
     :finish => for tile in unknown { @put(tile, @referee.puzzle.answer[tile]) }
     :play_again => if @is_won() {
       tab.click("Play again")
-      (@shocks, @hints, @here.hinted) = (0, 0, none)
+      (@shocks, @hints, @here.hinted, @there.hinted) = (0, 0, none, none)
       @show(copy @referee.puzzle.given)
     }
     :choose(help) => {
@@ -141,7 +141,7 @@ fn Session.ask_for_hint(edit self) {
   tab.press("h")
   expect named_by_coach(tab) == nudged
   tile = referee.selected_in(tab)
-  if @hints == 0 or @here.hinted != some((referee.floor, tile)) { @hints += 1 }
+  if @here.hinted != some((referee.floor, tile)) { @hints += 1 }
   @here.hinted = (referee.floor, tile)
 
   (said, name, answer) =
@@ -174,7 +174,7 @@ fn Session.expect_shown(self, seat: Seat) {
 
   // A complaint names everyone whose list is broken, unless a hint has taken its place.
   broken = @referee.puzzle.people().filter(person => @referee.is_broken(person))
-  is_hinted = @hints > 0 and seat.hinted is some((floor, _)) and floor == @referee.floor
+  is_hinted = seat.hinted is some((floor, _)) and floor == @referee.floor
   if not broken.is_empty() and not is_hinted { expect named_by_coach(seat.tab) == broken }
 
   (shocks, hints) = (@shocks.with_noun("shock", "shocks"), @hints.with_noun("hint", "hints"))
@@ -228,4 +228,11 @@ test "three games in a row, with every kind of step, agree with the plain accoun
     :redo, :lift(0), :hint, :lay(2, :metal), :switch_tabs, :lay(2, :carpet), :lift_all, :reload,
     :finish, :play_again, :finish, :lay(0, :wood), :hint, :switch_tabs, :play_again, :hint, :finish,
   ])
+}
+
+test "a new game counts its own hints, whichever tabs ask and in whatever order" with test_tabs {
+  set_time_limit(2m)
+  var steps: List<Step> = [:hint, :switch_tabs, :hint, :finish, :play_again]
+  for _ in 0..3 { steps.push(each(Step.hint, Step.switch_tabs)) }
+  expect_agreement(1, steps + [:finish])
 }
