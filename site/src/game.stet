@@ -9,6 +9,9 @@ import ./rules/grid { Heading }
 import ./rules/hint { Hint, hint_for }
 import ./saves
 
+// Where things stand. The same tiles in a later game are a different position.
+data Position { restarts: Int, floor: List<Material?> }
+
 pub helper game(floor_number: FloorNumber) {
   pub live number = floor_number
   pub live puzzle = building.puzzle_on(@number)
@@ -19,14 +22,15 @@ pub helper game(floor_number: FloorNumber) {
   pub live walkers = parade(@board)
   pub var focus = Focus(@board)
   pub var history = undo.History<List<Material?>>.new()
-  var last_laid_here = @board.floor
+  live position = Position { restarts: @attempt.restarts, floor: @board.floor }
+  var last_made_here = @position
 
-  // A hint shows only while the floor is as it was when the hint was asked for. It never shows in a
-  // game that has counted no hints, such as a new one that another tab has started.
-  var last_hint: (List<Material?>, Hint)? = none
+  // A hint shows only in the position that it was asked for in, and not once the save that counted
+  // it has been erased.
+  var last_hint: (Position, Hint)? = none
 
-  pub live hint: Hint? = if @last_hint is some((floor, given))
-      and floor == @board.floor
+  pub live hint: Hint? = if @last_hint is some((asked_in, given))
+      and asked_in == @position
       and @attempt.hints > 0 {
     given
   } else {
@@ -37,9 +41,9 @@ pub helper game(floor_number: FloorNumber) {
 
   // Otherwise Undo would erase what was done in another tab.
   task forget_stale_history {
-    restart on @board.floor
+    restart on @position
 
-    if @board.floor != @last_laid_here { @history.clear() }
+    if @position != @last_made_here { @history.clear() }
   }
 
   pub fn select(tile: Int) {
@@ -80,12 +84,11 @@ pub helper game(floor_number: FloorNumber) {
       if not saves.save(@attempt, next) { return }
     }
 
-    @last_hint = (@board.floor, found)
+    @last_hint = (@position, found)
     select(found.tile)
   }
 
   pub fn play_again() {
-    @last_hint = none
     var next = copy @attempt
     next.start_over()
     _ = saves.save(@attempt, next)
@@ -109,6 +112,6 @@ pub helper game(floor_number: FloorNumber) {
 
     @walkers.react(before, after)
     if after.is_solved() { @history.clear() }
-    @last_laid_here = floor
+    @last_made_here = @position
   }
 }

@@ -14,11 +14,15 @@ pub type Attempt {
   pub readonly shocks: Int = 0,
   pub readonly hints: Int = 0,
   pub readonly best: Result = :unsolved,
+
+  // This tells one game on the floor from the next.
+  pub readonly restarts: Int = 0,
 }
   // Nothing takes away a player's best result.
   claim every method { @number == old @number and Int(@best) >= Int(old @best) }
   // Only a new game takes back a shock or a hint.
   claim every method except [start_over] { @shocks >= old @shocks and @hints >= old @hints }
+  claim every method except [start_over] { @restarts == old @restarts }
 
 pub Attempt is Json
 
@@ -49,6 +53,7 @@ pub fn Attempt.record_hint(edit self) {
 
 pub fn Attempt.start_over(edit self) {
   claim @laid.is_empty() and @shocks == 0 and @hints == 0 and @best == old @best
+  claim @restarts > old @restarts
 
-  self = Attempt { number: @number, best: @best }
+  self = Attempt { number: @number, best: @best, restarts: @restarts + 1 }
 }
