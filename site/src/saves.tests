@@ -1,5 +1,5 @@
 import json
-import test_tabs { css, open_tab }
+import test_tabs { css, open_blank_tab, open_tab }
 import ./playing { flooring, lay, saved_text, selected, solve_lobby, while_frozen }
 
 with test_tabs
@@ -116,4 +116,23 @@ test "a hint from the last game isn't paid for by a different one in the new gam
   first.press("h")
   solve_lobby(first)
   expect first.texts(css(".victory p")) == ["It took 0 shocks and 2 hints."]
+}
+
+test "one game that can't be read doesn't take the other floors with it" {
+  tab = open_blank_tab()
+  text = `{"attempts":[{"number":2,"best":"flawless"},{"number":3,"laid":["lava"]}]}`
+  tab.store(:local, "floors", text)
+  tab.visit("/?floor=1")
+  tab.click("Carpet")
+  tab.click("Floor 1: Lobby")
+  expect tab.texts(css(".stop small"))[..3] == ["Begun", "Flawless", "New"]
+}
+
+test "a saved count that no play could reach doesn't hide a shock, or panic" {
+  tab = open_blank_tab()
+  shocks = each(-1, Int.max_value())
+  tab.store(:local, "floors", `{"attempts":[{"number":1,"shocks":` + "{shocks}}]}")
+  tab.visit("/")
+  tab.click("Wood")
+  expect tab.texts(css(".tally")) == ["2 tiles to lay · 1 shock"]
 }
