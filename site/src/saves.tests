@@ -136,3 +136,29 @@ test "a saved count that no play could reach doesn't hide a shock, or panic" {
   tab.click("Wood")
   expect tab.texts(css(".tally")) == ["2 tiles to lay · 1 shock"]
 }
+
+test "whatever is wrong with a game, and wherever it's saved, just the others are kept" {
+  number = `{"number":3,`
+  damaged: List<Text> = [
+    "null",
+    "\{}",
+    `{"number":1000}`,
+    number + `"laid":7}`,
+    number + `"laid":["lava"]}`,
+    number + `"shocks":"two"}`,
+    number + `"hints":-1}`,
+    number + `"best":"gold"}`,
+    number + `"restarts":9223372036854775807}`,
+  ]
+  var games: List<Text> = [`{"number":2,"best":"flawless"}`, `{"number":40,"hints":2}`]
+  sound = games.map(game => json.decode<Attempt>(game))
+  which = each(0..9)
+  games.insert(which % 3, damaged[which])
+
+  tab = open_blank_tab()
+  tab.store(:local, "floors", `{"attempts":[` + games.join(",") + "]}")
+  tab.visit("/?floor=1")
+  tab.click("Carpet")
+  kept = json.decode<Saved>(saved_text(tab) else "").attempts
+  expect kept.filter(game => game.number != 1) == sound
+}
