@@ -4,7 +4,7 @@ import ./rules/attempt { Attempt }
 import ./rules/building { FloorNumber }
 import ./rules/saved { Saved }
 
-live floors = storage.slot("floors", Saved())
+live floors = storage.slot("floors", Saved(), from_text: Saved.from_text)
 
 pub live floors_played = @floors.value.attempts.map(attempt => attempt.number)
 pub live last_played: FloorNumber = @floors_played.last() else 1

@@ -156,9 +156,11 @@ test "whatever is wrong with a game, and wherever it's saved, just the others ar
   games.insert(which % 3, damaged[which])
 
   tab = open_blank_tab()
-  tab.store(:local, "floors", `{"attempts":[` + games.join(",") + "]}")
+  text = `{"attempts":[` + games.join(",") + "]}"
+  tab.store(:local, "floors", text)
   tab.visit("/?floor=1")
   tab.click("Carpet")
   kept = json.decode<Saved>(saved_text(tab) else "").attempts
   expect kept.filter(game => game.number != 1) == sound
+  expect tab.stored(:local, "floors.replaced") == text
 }

@@ -30,6 +30,11 @@ pub fn Attempt.new(number: FloorNumber) -> Attempt { Attempt { number } }
 
 pub fn Attempt.is_flawless(self) -> Bool { @shocks == 0 and @hints == 0 }
 
+// Only a damaged save has a count below zero, or in the billions.
+pub fn Attempt.has_real_counts(self) -> Bool {
+  [@shocks, @hints, @restarts].all(count => u32.of(count) is not none)
+}
+
 // Records any change to the floor, including an Undo.
 pub fn Attempt.record_move(edit self, after: Board, is_shock: Bool) {
   claim @laid == after.floor and @hints == old @hints

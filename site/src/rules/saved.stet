@@ -12,9 +12,26 @@ pub type Saved { pub readonly attempts: List<Attempt> = [] }
     }
   }
 
-pub Saved is Json
+pub Saved is Json { is_saved = true }
 
 pub fn Saved.new() -> Saved { Saved {} }
+
+// Leaves out any game that's damaged, so that it doesn't cost the player every other floor.
+pub fn Saved.from_text(text: Str) -> Saved? {
+  attempts = json.try_decode<Saved>(text)?.attempts else try readable_games(text)
+  Saved { attempts: attempts.filter(attempt => attempt.has_real_counts()) }
+}
+
+fn readable_games(text: Str) -> List<Attempt>? {
+  document = json.parse(text) catch _ { return none }
+  var attempts = List<Attempt>()
+  for game in try document.at("attempts").as_list() {
+    attempt = game.decode<Attempt>() catch _ { continue }
+    attempts.push(attempt)
+  }
+
+  attempts
+}
 
 pub fn Saved.attempt_on(self, number: FloorNumber) -> Attempt {
   @attempts.first_where(attempt => attempt.number == number) else Attempt(number)
