@@ -1,5 +1,5 @@
 // Steps and questions that the page tests share.
-import test_tabs { BrowserTab, css, open_blank_tab }
+import test_tabs { BrowserTab, css, open_tab }
 
 pub fn tile(name: Str) -> Text { css(".plan .tile[aria-label^='{name},']") }
 
@@ -34,14 +34,14 @@ pub fn solve_lobby(tab: BrowserTab) {
   lay(tab, "B3", "Wood")
 }
 
-pub fn saved_text(tab: BrowserTab) -> Text? { tab.stored(:local, "floors") }
+pub fn saved_text(tab: BrowserTab) -> Text? { tab.stored(:unsent, "floors") }
 
 // Plays on in another tab, whose saves `tab` isn't told of.
 pub fn while_frozen(tab: BrowserTab, play: fn(BrowserTab)) {
-  other = open_blank_tab(browser: "elsewhere")
-  other.store(:local, "floors", saved_text(tab))
+  other = open_tab("/", browser: "elsewhere")
+  other.store(:unsent, "floors", saved_text(tab))
   other.visit(tab.address())
   play(other)
-  tab.store(:local, "floors", saved_text(other), is_heard: false)
+  tab.store(:unsent, "floors", saved_text(other), is_heard: false)
   other.close()
 }

@@ -4,7 +4,11 @@ import ./rules/attempt { Attempt }
 import ./rules/building { FloorNumber }
 import ./rules/saved { Saved }
 
-live floors = storage.slot("floors", Saved(), from_text: Saved.from_text)
+// Earlier releases saved here. Their games stand in until the first move, which takes them along.
+live earlier = storage.slot("floors", Saved(), from_text: Saved.from_text)
+
+// Only this area outlasts a crash of the browser.
+live floors = storage.slot("floors", @earlier.value, from_text: Saved.from_text, area: :unsent)
 
 pub live floors_played = @floors.value.attempts.map(attempt => attempt.number)
 pub live last_played: FloorNumber = @floors_played.last() else 1

@@ -1,5 +1,5 @@
 import json
-import test_tabs { css, open_blank_tab, open_tab }
+import test_tabs { TabStorageArea, css, open_tab }
 import ./playing { flooring, lay, saved_text, selected, solve_lobby, while_frozen }
 
 with test_tabs
@@ -23,7 +23,7 @@ test "two tabs work on one floor, and neither can undo the other's tile" {
 
 test "a save that can't be read starts a new game" {
   tab = open_tab("/")
-  tab.store(:local, "floors", `{"attempts":[{"number":0,"laid":["lava"]}]}`)
+  tab.store(:unsent, "floors", `{"attempts":[{"number":0,"laid":["lava"]}]}`)
   tab.reload()
   expect tab.is_visible("3 tiles to lay")
 }
@@ -61,12 +61,14 @@ test "a move keeps every other floor's game, and makes its own the last played" 
   tab = open_tab("/")
   games = List.filled_by(999, at => `{"number":` + "{at + 1}" + `,"shocks":2,"best":"solved"}`)
   text = `{"attempts":[` + games.join(",") + "]}"
-  tab.store(:local, "floors", text)
+
+  // Earlier releases saved in :local.
+  tab.store(each(TabStorageArea.unsent, TabStorageArea.local), "floors", text)
   tab.visit("/?floor=2")
   tab.click("Wood")
 
   before = json.decode<Saved>(text).attempts
-  after = json.decode<Saved>(tab.stored(:local, "floors") else "").attempts
+  after = json.decode<Saved>(saved_text(tab) else "").attempts
   expect after.size == 999
   expect after.filter(game => game.number != 2) == before.filter(game => game.number != 2)
   tab.visit("/")
@@ -119,9 +121,9 @@ test "a hint from the last game isn't paid for by a different one in the new gam
 }
 
 test "one game that can't be read doesn't take the other floors with it" {
-  tab = open_blank_tab()
+  tab = open_tab("/")
   text = `{"attempts":[{"number":2,"best":"flawless"},{"number":3,"laid":["lava"]}]}`
-  tab.store(:local, "floors", text)
+  tab.store(:unsent, "floors", text)
   tab.visit("/?floor=1")
   tab.click("Carpet")
   tab.click("Floor 1: Lobby")
@@ -129,9 +131,9 @@ test "one game that can't be read doesn't take the other floors with it" {
 }
 
 test "a saved count that no play could reach doesn't hide a shock, or panic" {
-  tab = open_blank_tab()
+  tab = open_tab("/")
   shocks = each(-1, Int.max_value())
-  tab.store(:local, "floors", `{"attempts":[{"number":1,"shocks":` + "{shocks}}]}")
+  tab.store(:unsent, "floors", `{"attempts":[{"number":1,"shocks":` + "{shocks}}]}")
   tab.visit("/")
   tab.click("Wood")
   expect tab.texts(css(".tally")) == ["2 tiles to lay · 1 shock"]
@@ -155,12 +157,12 @@ test "whatever is wrong with a game, and wherever it's saved, just the others ar
   which = each(0..9)
   games.insert(which % 3, damaged[which])
 
-  tab = open_blank_tab()
+  tab = open_tab("/")
   text = `{"attempts":[` + games.join(",") + "]}"
-  tab.store(:local, "floors", text)
+  tab.store(:unsent, "floors", text)
   tab.visit("/?floor=1")
   tab.click("Carpet")
   kept = json.decode<Saved>(saved_text(tab) else "").attempts
   expect kept.filter(game => game.number != 1) == sound
-  expect tab.stored(:local, "floors.replaced") == text
+  expect tab.stored(:unsent, "floors.replaced") == text
 }

@@ -1,4 +1,4 @@
-import test_tabs { css, open_blank_tab, open_tab }
+import test_tabs { css, open_tab }
 import ../playing { charges, lay, of_person, selected }
 import ../preferences { Assistance }
 import ../referee { Referee }
@@ -60,10 +60,14 @@ test "a list is shown in the order that it was felt, and not by size" {
 
 // Opens a saved game, and has the referee read it back at these tiles with each level of help.
 fn expect_drawn(number: Int, referee: Referee, tiles: [Int]) {
-  tab = open_blank_tab()
+  tab = open_tab("/")
   laid =
     referee.floor.map(tile => if tile is some(material) { "\"{material.name}\"" } else { "null" })
-  tab.store(:local, "floors", `{"attempts":[{"number":` + "{number},\"laid\":[{laid.join(",")}]}]}")
+  tab.store(
+    :unsent,
+    "floors",
+    `{"attempts":[{"number":` + "{number},\"laid\":[{laid.join(",")}]}]}",
+  )
   tab.visit("/")
   for tile in tiles {
     tab.click(playing.tile(referee.name_of(tile)))
