@@ -22,15 +22,13 @@ pub fn Saved.from_text(text: Str) -> Saved? {
   Saved { attempts: attempts.filter(attempt => attempt.has_real_counts()) }
 }
 
-fn readable_games(text: Str) -> List<Attempt>? {
-  document = json.parse(text) catch _ { return none }
-  var attempts = List<Attempt>()
-  for game in try document.at("attempts").as_list() {
-    attempt = game.decode<Attempt>() catch _ { continue }
-    attempts.push(attempt)
-  }
+// A save whose games are yet to be read.
+data Unread { attempts: List<json.RawJson> }
+Unread is Json
 
-  attempts
+fn readable_games(text: Str) -> List<Attempt>? {
+  unread = try json.try_decode<Unread>(text)
+  unread.attempts.filter_map(game => json.try_decode<Attempt>(game.text()))
 }
 
 pub fn Saved.attempt_on(self, number: FloorNumber) -> Attempt {
