@@ -85,3 +85,10 @@ test "random use never breaks the page" {
   set_time_limit(2m)
   open_tab(each("/", "/?floor=4")).run_random_steps(120)
 }
+
+test "a floor that has cost a hint isn't new" {
+  tab = open_tab("/")
+  tab.click("Hint")
+  tab.click("Floor 1: Lobby")
+  expect tab.texts(css(".stop small"))[0] == "Begun"
+}
