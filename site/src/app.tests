@@ -1,5 +1,5 @@
 import test_tabs { css, open_tab }
-import ./playing { flooring, lay, solve_lobby }
+import ./playing { flooring, lay, saved_text, solve_lobby }
 import ./rules/puzzle { gaps }
 
 with test_tabs
@@ -91,4 +91,11 @@ test "a floor that has cost a hint isn't new" {
   tab.click("Hint")
   tab.click("Floor 1: Lobby")
   expect tab.texts(css(".stop small"))[0] == "Begun"
+}
+
+test "whichever key is pressed first, a floor is new just if nothing was saved for it" {
+  tab = open_tab("/")
+  tab.press(keyboard.commands[each(0..keyboard.commands.size)].keys.replace("mod", "ctrl"))
+  tab.click("Floor 1: Lobby")
+  expect tab.texts(css(".stop small"))[0] == if saved_text(tab) is none { "New" } else { "Begun" }
 }
