@@ -55,7 +55,7 @@ fn progress_text(attempt: Attempt) -> Str {
   match attempt.best {
     :flawless => "Flawless"
     :solved => "Solved"
-    :unsolved if attempt.laid.is_empty() => "New"
+    :unsolved if attempt == Attempt(attempt.number) => "New"
     :unsolved => "Begun"
   }
 }
