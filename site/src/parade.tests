@@ -42,3 +42,12 @@ test "everyone walks after a win, but nobody follows the player upstairs" {
   tab.click("Up to floor 2")
   expect tab.count(css(".walk")) == 0
 }
+
+test "another tab's Undo doesn't bring back a walk that it called off" {
+  (first, second) = (open_tab("/"), open_tab("/"))
+  first.click("Walk Otto's route")
+  second.click("Carpet")
+  wait(1m)
+  second.click("Undo")
+  expect first.count(css(".walk")) == 0
+}
