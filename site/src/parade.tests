@@ -51,3 +51,16 @@ test "another tab's Undo doesn't bring back a walk that it called off" {
   second.click("Undo")
   expect first.count(css(".walk")) == 0
 }
+
+test "whichever tab changes a route and changes it back, only the other walks go on" {
+  tabs = [open_tab("/"), open_tab("/")]
+  tabs[0].click("Walk Otto's route")
+  tabs[0].click("Walk Mia's route")
+  for tab in tabs { tab.press("left") }
+
+  // Otto crosses the selected tile, and Mia doesn't.
+  for key in ["w", "backspace"] {
+    tabs[each(0, 1)].press(key)
+    expect tabs[0].count(css(".walk")) == 1
+  }
+}
