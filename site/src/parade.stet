@@ -11,6 +11,13 @@ pub helper parade(board: Board) {
   // A walk is called off if the floor changes under it.
   pub live walks = @started.filter(walk => walk.strip == board.strip(walk.person))
 
+  // Otherwise it would start again if the floor changed back.
+  task forget_called_off {
+    restart on board.floor
+
+    @started = @walks
+  }
+
   pub fn send(person: Int, strip: [Material?]) {
     @started.retain(walk => walk.person != person)
     @started.push(Walk { id: @next_id, person, strip })
@@ -21,7 +28,6 @@ pub helper parade(board: Board) {
 
   // Whoever has just had their route finished tries it out, and so does everyone after a win.
   pub fn react(before: Board, after: Board) {
-    @started.retain(walk => walk.strip == after.strip(walk.person))
     if Window.matches_media("(prefers-reduced-motion: reduce)") { return }
     for person in after.puzzle.people() {
       strip = after.strip(person)
