@@ -28,9 +28,14 @@ pub fn Board.new(take puzzle: Puzzle, laid: [Material?]) -> Board {
   Board { puzzle, floor }
 }
 
-pub fn Board.strip(self, person: Int) -> List<Material?> { @puzzle.routes[person].across(@floor) }
+pub fn Board.strip(self, person: Int) -> List<Material?> {
+  require 0 <= person < @puzzle.routes.size
+
+  @puzzle.routes[person].across(@floor)
+}
 
 pub fn Board.rules_out(self, person: Int, tile: Int, material: Material) -> Bool {
+  require 0 <= person < @puzzle.routes.size and 0 <= tile < @floor.size
   claim result == not is_possible(@puzzle, with_tile(@floor, tile, material), person)
 
   deduction.rules_out(@puzzle, @floor, person, tile, material)
