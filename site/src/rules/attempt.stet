@@ -26,7 +26,12 @@ pub type Attempt {
 
 pub Attempt is Json
 
-pub fn Attempt.new(number: FloorNumber) -> Attempt { Attempt { number } }
+pub fn Attempt.new(number: FloorNumber) -> Attempt {
+  claim result.number == number and result.laid.is_empty()
+  claim result.shocks == 0 and result.hints == 0 and result.best == :unsolved
+
+  Attempt { number }
+}
 
 pub fn Attempt.is_flawless(self) -> Bool { @shocks == 0 and @hints == 0 }
 

@@ -30,6 +30,19 @@ pub spec fn shows(moves: [Move], walk: [Material], at: Int) -> Bool {
   any move in moves { makes(walk, at, move) }
 }
 
+// A chart calls a move certain if it's alone in its column, so none may be there twice.
+spec fn has_no_repeats(moves: [Move]) -> Bool {
+  every later in 0..moves.size {
+    every earlier in 0..later { moves[earlier] != moves[later] }
+  }
+}
+
+pub spec fn is_rising(charges: [Int]) -> Bool {
+  every later in 0..charges.size {
+    every earlier in 0..later { charges[earlier] < charges[later] }
+  }
+}
+
 // A walk that a proof can put together.
 pub spec data Way { walk: [Material] }
 
@@ -48,6 +61,7 @@ pub spec fn could_fit(move: Move, at: Int, strip: [Material?], list: [Int]) -> B
 // For each column, the moves that are part of some way to complete the list.
 pub fn moves_that_fit(strip: [Material?], list: [Int]) -> List<List<Move>> {
   claim result.size == strip.size + 1
+  claim every moves in result { has_no_repeats(moves) }
 
   // The chart never hides something that could have happened.
   claim every walk: List<Material> {
@@ -97,6 +111,7 @@ pub fn moves_that_fit(strip: [Material?], list: [Int]) -> List<List<Move>> {
 }
 
 fn moves_from(states: [Progress], tile: Material?, rest: [Material?], list: [Int]) -> List<Move> {
+  claim has_no_repeats(result)
   claim every state in states {
     every material in Material.all {
       if allows(tile, material) and has_ending(state.after(material, list), rest, list) {
@@ -128,6 +143,7 @@ fn moves_from(states: [Progress], tile: Material?, rest: [Material?], list: [Int
 // For each column, the moves that the flooring allows, whatever the list says.
 pub fn moves_by_flooring(strip: [Material?]) -> List<List<Move>> {
   claim result.size == strip.size + 1
+  claim every moves in result { has_no_repeats(moves) }
   claim every walk: List<Material> {
     if fills(walk, strip) {
       every at in 0..=strip.size { shows(result[at], walk, at) }
@@ -163,6 +179,7 @@ pub fn moves_by_flooring(strip: [Material?]) -> List<List<Move>> {
 }
 
 fn moves_onto(charges: [Int], tile: Material?) -> List<Move> {
+  claim if is_rising(charges) { has_no_repeats(result) }
   claim every from in charges {
     every material in Material.all {
       if allows(tile, material) { result.has(Move { from, material }) }
@@ -183,6 +200,7 @@ fn moves_onto(charges: [Int], tile: Material?) -> List<Move> {
 
 // The charges that these moves lead to, smallest first. A chart has a dot for each.
 pub fn charges_after(moves: [Move]) -> List<Int> {
+  claim is_rising(result)
   claim every move in moves { result.has(move.to()) }
   claim every reached in result {
     any move in moves { move.to() == reached }
@@ -190,6 +208,10 @@ pub fn charges_after(moves: [Move]) -> List<Int> {
 
   var charges = List<Int>()
   for move in moves {
+    invariant every later in 0..charges.size {
+      every earlier in 0..later { charges[earlier] != charges[later] }
+    }
+
     if not charges.has(move.to()) { charges.push(move.to()) }
   }
 

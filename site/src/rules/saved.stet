@@ -32,6 +32,14 @@ fn readable_games(text: Str) -> List<Attempt>? {
 }
 
 pub fn Saved.attempt_on(self, number: FloorNumber) -> Attempt {
+  // It's that floor's own game, and only a new one if none was saved.
+  claim result.number == number
+  claim if @attempts.any(attempt => attempt.number == number) {
+    @attempts.has(result)
+  } else {
+    result == Attempt(number)
+  }
+
   @attempts.first_where(attempt => attempt.number == number) else Attempt(number)
 }
 
