@@ -3,8 +3,10 @@ import ./charge { Material, fills, sparks_from, sparks_of }
 import ./grid { Grid, Spot }
 
 // Someone comes in from `start`, crosses `tiles` and leaves by `door`. Both ends are in the
-// corridor.
-pub data Route { start: Spot, tiles: List<Int>, door: Spot }
+// corridor. No tile may come twice, since the search fills each step's gap by itself.
+pub data Route { start: Spot, tiles: DistinctTiles, door: Spot }
+
+pub type DistinctTiles = List<Int> where Set.of(it).size == it.size
 
 // Every place on the route, including both ends.
 pub fn Route.spots(self, grid: Grid) -> List<Spot> {

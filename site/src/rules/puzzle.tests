@@ -13,3 +13,7 @@ test "only a tile where routes cross can be hidden" {
   expect partial.people_on(6) == [0, 2]
   expect not partial.is_unknown(each(-1, 4, 12))
 }
+
+test "a route can't cross a tile twice" {
+  expect DistinctTiles.of([0, 1, 2]) is not none and DistinctTiles.of([0, 1, 0]) is none
+}
