@@ -21,8 +21,7 @@ pub fn Focus.moved_to(self, puzzle: Puzzle, tile: Int) -> Focus {
 // Puts this person first, and goes to the first gap on their route.
 pub fn Focus.following(self, board: Board, person: Int) -> Focus {
   unknown = board.puzzle.routes[person].tiles.filter(tile => board.puzzle.is_unknown(tile))
-  tile =
-    unknown.first_where(tile => board.floor[tile] is none) else unknown.first() else return self
+  tile = unknown.first_where(tile => board.floor[tile] is none) else unknown[0]
   Focus { tile, people: board.puzzle.people_on(tile).sorted_by(other => other != person) }
 }
 
