@@ -115,7 +115,7 @@ fn Referee.expect_strip(self, tab: BrowserTab, person: Int) {
   expect tab.count(of_person(who(person).label, ":is({swatches.join(", ")})")) == swatches.size
 }
 
-// Reads back each line and spark, including the doorknob's.
+// Reads back each line, dot and spark, including the doorknob's.
 fn Referee.expect_chart(self, tab: BrowserTab, person: Int, help: Assistance) {
   (name, list) = (who(person).label, @puzzle.lists[person])
   var walks = @walks(person)
@@ -132,16 +132,20 @@ fn Referee.expect_chart(self, tab: BrowserTab, person: Int, help: Assistance) {
 
   scale = Scale { columns: columns.size, highest }
   var lines = List<Text>(), sparks = List<Text>()
+  var dots = Set.of([scale.dot(columns.size, 0)])
   for at, steps in columns {
     for (brought, material) in steps {
       style = if steps.size == 1 { ".certain" } else { ".moves:not(.certain)" }
       lines.push("{style} > .{material.name}{scale.line(at, brought, material)}")
+      dots.add(scale.dot(at, brought))
       if steps.size == 1 and material == :metal and brought > 0 { sparks.push("{brought}") }
     }
   }
 
   expect tab.count(of_person(name, ".moves > path")) == lines.size
   expect tab.count(of_person(name, ":is({lines.join(", ")})")) == lines.size
+  expect tab.count(of_person(name, ".charges > circle")) == dots.size
+  expect tab.count(of_person(name, ".charges > :is({dots.keys().join(", ")})")) == dots.size
   expect tab.texts(of_person(name, ".spark")) == sparks
 }
 
@@ -152,6 +156,10 @@ fn Scale.point(self, edge: Int, level: Int) -> Text {
   x = 34.0 + F64(556 * edge) / F64(@columns)
   y = 112.0 - F64(100 * level) / F64(@highest)
   "{x.round().to_fixed(0)} {y.round().to_fixed(0)}"
+}
+
+fn Scale.dot(self, edge: Int, level: Int) -> Text {
+  "[cx='{@point(edge, level).replace(" ", "'][cy='")}']"
 }
 
 // Selects a step's line by its two ends.
@@ -188,7 +196,11 @@ fn Referee.expect_palette(self, tab: BrowserTab, tile: Int, help: Assistance) {
       crossed_off.push(material.label)
       captions.push("not for {names.join(" and ")}")
     } else {
-      captions.push(material.effect)
+      captions.push(match material {
+        :carpet => "adds one charge"
+        :wood => "changes nothing"
+        :metal => "releases it all"
+      })
     }
   }
 

@@ -64,3 +64,13 @@ test "a large plan has each tile in its place, and each route over its own tiles
     for step, tile in route.tiles { expect curves[step].starts_with("{middles[tile]} ") }
   }
 }
+
+// The other tests go by `data-material`, which a player can't see.
+test "carpet is drawn red, wood brown, metal gray and a gap dark" {
+  tab = open_tab("/?floor=2")
+  (material, color) =
+    each(("carpet", "#9c2f4c"), ("wood", "#a8743c"), ("metal", "#64778f"), ("unknown", "#131a33"))
+  drawn = ".flooring[data-material='{material}']"
+  expect 0 < tab.count(css(drawn))
+  expect tab.count(css("{drawn} > rect[fill='{color}']")) == tab.count(css(drawn))
+}
