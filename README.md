@@ -12,9 +12,12 @@ floor 999. Each has an address, such as `?floor=7`, and your progress is kept in
 - **Guided** crosses off the materials that a list rules out. **Classic** charts only the charges
   that fit each list. **Expert** charts all that the flooring allows, as does any broken route.
 - **Hint** points to a tile, and a second press says whose list rules out what. If you've laid a
-  wrong tile, it points to that first, which it finds by comparing with the one answer.
+  wrong tile, it points to that first, which it finds by comparing with the one answer. The second
+  press is free, but a hint belongs to its tab, so after a reload the same one counts again.
 - Laying a tile that breaks someone's list is a **shock**, which Undo doesn't take back. A floor with
   no shocks and no hints is flawless, and the lift remembers your best result.
+- Tabs share their games. If one has missed another's move, its next press catches it up and does
+  nothing else. A floor whose saved game is damaged starts afresh, and the others are kept.
 
 It's written in Stet, whose pages are experimental. It has only been tried in Chromium.
 
@@ -22,14 +25,22 @@ It's written in Stet, whose pages are experimental. It has only been tried in Ch
     stet prove             # proves the claims
     stet test              # runs the tests
     slow/every-floor.sh    # makes all 999 floors again, as JavaScript
+    slow/crash.py          # kills a real browser, and checks that a win was kept
     stet release           # writes the site to site/dist
 
-## An open question
+## Open questions
 
-The brief says that a list ends at the doorknob, and that only nonzero sparks count. Must the
-doorknob's own spark be nonzero? Here it needn't be, so a chart allows for a last spark on a plate.
-But in every floor's answer everyone does get a spark at the doorknob, so either reading leads to
-the same solution.
+- **Must the doorknob's own spark be nonzero?** The brief says that a list ends at the doorknob, and
+  that only nonzero sparks count. Here it needn't be, so on every floor some chart starts by allowing
+  for a last spark on a plate. But in every answer everyone does get a spark at the doorknob, so
+  either reading leads to the same solution. The stricter one would cross off more, and shock sooner.
+- **Should a Guided game count as flawless?** It does, though its crosses say as much as a hint.
+- **Should the plain address change to the floor's own?** It stays as `/`, which opens the floor
+  that was played last. That suits a bookmark, but a link to it names no floor, and after a reload,
+  going Back to it may show a different floor than it did.
+- **Do two saves at the same instant matter?** A browser has no lock on this storage, so if two tabs
+  save within a few milliseconds, one move is lost, even on different floors. Only a press saves, so
+  one person can hardly do it. A record for each floor would narrow it to tabs on the same floor.
 
 ## The rules, and how they're kept
 
@@ -42,16 +53,20 @@ charge.stet for a walk's list, and `charge_at` in outlook.stet for its charge at
 - A full floor wins if every list matches, and never otherwise.
 - Every unknown tile lies on some route.
 - A route rules a material out just when no way of filling its other gaps gives its list, with the
-  laid tiles as they are. The search that decides this never misses a way, or makes one up.
+  laid tiles as they are. The search that decides this never misses a way, or makes one up. This
+  relies on no route crossing a tile twice, which is checked whenever one is made.
 - Every floor, including the lobby, has exactly one solution and needs no guessing. Whichever right
   tiles you've laid, the lists settle another.
 - The steps worked out for a Guided or Classic chart are exactly those of the ways to complete the
-  list, and for an Expert chart, those of the ways to fill the gaps. That includes the doorknob.
+  list, and for an Expert chart, those of the ways to fill the gaps. That includes the doorknob,
+  and no step comes twice.
 - Someone objects to a material just when their list could be completed with that tile lifted, but
   not with the material on it. So no tile breaks a list without an objection, and nobody objects
   while all your tiles are right.
 - Recording a shock or a hint adds one to its count, and only starting over lowers either. A win is
   recorded as flawless just when both are zero, and nothing that's recorded lowers your best result.
+- A save replaces the newest stored game just when that's the one the player saw. It changes no
+  other floor's game, and lowers no best result. Reading and writing the stored text is only tested.
 - A hint picks a wrong tile if there is one. Otherwise it picks a gap that the lists settle, with the
   right material, and prefers the selected tile. There's always a hint while a gap is left.
 - A walk has the right charge and spark at each step, and ends before the first gap or at the door.
@@ -60,27 +75,32 @@ charge.stet for a walk's list, and `charge_at` in outlook.stet for its charge at
 **Where the proofs stop**
 
 - Each is about calls that return, so none says that a floor can be made, or that nothing panics.
-  `stet prove` lists three functions that it assumes to return. Indexes, sums and `require` lines that
-  the compiler can't prove are checked at run time.
+  Indexes, sums and `require` lines that the compiler can't prove are checked at run time.
 - The maker gives a tile away wherever deduction gets stuck. That it leaves any to solve is only tested.
-- None covers game.stet, the saves or what a view draws. So it's only tested that an objection becomes
-  a shock and a cross, that a hint is counted, and that each level of help gets the right chart.
+- Of game.stet, it's only proved that what it saves is for the same floor, with no worse a best result.
+  None covers what a view draws. So it's only tested that an objection becomes a shock and a cross,
+  that a hint is counted, and that each level of help gets the right chart.
 
 **Only tested**
 
 - All 999 floors can be made. On each, every route has an unknown tile, every unknown tile is on two
   routes, and the answer gives everyone a spark at the doorknob. Routes go from tile to neighboring
   tile, and never run along each other.
-- The lists, the charts' lines and sparks, and the crosses are read back from the page, and compared
-  with trying every filling (referee.tests). That's done for all 64 states of the lobby and one of the
-  largest floor, at each level of help. The plan's tiles and routes are read back on three floors.
-- Fourteen games are played in two tabs, beside a plain account of them (session.tests). That checks
-  the counts, Undo, the hints' reasons, the best result and reloading.
+- The lists, the charts' lines, dots and sparks, and the crosses are read back from the page, and
+  compared with trying every filling (referee.tests). That's done for all 64 states of the lobby and
+  one of the largest floor, at each level of help. The plan's tiles and routes are read back on three
+  floors, and each material's color on one.
+- Twenty-two games are played in two tabs, which take turns, beside a plain account of them
+  (session.tests). That checks the counts, Undo, the hints' reasons, the best result and reloading.
 - The keys, the lift, the animation and the saves have example tests. Sound is run, but nothing checks
   how it sounds.
+- A game outlasts a crash of the browser. Only slow/crash.py tries that, so run it after a change to
+  saves.stet.
 
-The tabs in those tests take turns. A browser has no lock on its storage, so if two tabs save within
-a few milliseconds, one move may be lost.
+Games that the first release saved are read from their old place, and copied by the first move. So
+after a rollback to it, a player sees their games as they were before that move. A save that isn't a
+list of games at all starts every floor afresh. Damaged text is kept, under `floors.unread` or
+`floors.replaced`.
 
 A floor's number is its seed, so a change to building.stet, maker.stet, wander.stet or the solver can
 change the puzzles under people's saved games. A test compares every floor's room, routes, lists, given
