@@ -16,7 +16,7 @@ floor 999. Each has an address, such as `?floor=7`, and your progress is kept in
   press is free, but a hint belongs to its tab, so after a reload the same one counts again.
 - Laying a tile that breaks someone's list is a **shock**, which Undo doesn't take back. A floor with
   no shocks and no hints is flawless, and the lift remembers your best result.
-- Tabs share their games. If one has missed another's move, its next press catches it up and does
+- Tabs share their games. If one has missed another's move, its next move catches it up and does
   nothing else. A floor whose saved game is damaged starts afresh, and the others are kept.
 
 It's written in Stet, whose pages are experimental. It has only been tried in Chromium.
@@ -97,10 +97,10 @@ charge.stet for a walk's list, and `charge_at` in outlook.stet for its charge at
 - A game outlasts a crash of the browser. Only slow/crash.py tries that, so run it after a change to
   saves.stet.
 
-Games that the first release saved are read from their old place, and copied by the first move. So
-after a rollback to it, a player sees their games as they were before that move. A save that isn't a
-list of games at all starts every floor afresh. Damaged text is kept, under `floors.unread` or
-`floors.replaced`.
+Games that earlier releases saved are read from their old place, and copied by the first move. From
+then on the two copies are apart, so a rollback shows the games as they were before that move. If a
+save isn't a list of games at all, the page goes back to the old copy, or starts afresh. Damaged text
+is kept, under `floors.unread` or `floors.replaced`.
 
 A floor's number is its seed, so a change to building.stet, maker.stet, wander.stet or the solver can
 change the puzzles under people's saved games. A test compares every floor's room, routes, lists, given

@@ -166,3 +166,12 @@ test "whatever is wrong with a game, and wherever it's saved, just the others ar
   expect kept.filter(game => game.number != 1) == sound
   expect tab.stored(:unsent, "floors.replaced") == text
 }
+
+test "the first move takes along what an earlier release's tab has only just saved" {
+  tab = open_tab("/")
+  tab.store(:local, "floors", `{"attempts":[{"number":2,"best":"flawless"}]}`)
+  tab.click("Carpet")
+  tab.reload()
+  tab.click("Floor 1: Lobby")
+  expect tab.texts(css(".stop small"))[..2] == ["Begun", "Flawless"]
+}
