@@ -28,19 +28,36 @@ It's written in Stet, whose pages are experimental. It has only been tried in Ch
     slow/crash.py          # kills a real browser, and checks that a win was kept
     stet release           # writes the site to site/dist
 
-## Open questions
+## Pencil marks
 
-- **Must the doorknob's own spark be nonzero?** The brief says that a list ends at the doorknob, and
-  that only nonzero sparks count. Here it needn't be, so on every floor some chart starts by allowing
-  for a last spark on a plate. But in every answer everyone does get a spark at the doorknob, so
-  either reading leads to the same solution. The stricter one would cross off more, and shock sooner.
-- **Should a Guided game count as flawless?** It does, though its crosses say as much as a hint.
-- **Should the plain address change to the floor's own?** It stays as `/`, which opens the floor
-  that was played last. That suits a bookmark, but a link to it names no floor, and after a reload,
-  going Back to it may show a different floor than it did.
-- **Do two saves at the same instant matter?** A browser has no lock on this storage, so if two tabs
-  save within a few milliseconds, one move is lost, even on different floors. Only a press saves, so
-  one person can hardly do it. A record for each floor would narrow it to tabs on the same floor.
+- While **Pencil** (key P) is on, the material buttons and keys strike a material off the selected
+  gap, or restore it. It's off whenever a floor opens, and after Play again. Striking a gap's last
+  material, or marking a laid tile, is refused with a sentence, which stays until you do something else.
+- A gap with one material left is still a gap, and a struck material can still be laid. A laid tile's
+  marks are hidden, and have no effect until it's lifted.
+- A chart draws only the ways that use no struck material. In Guided and Classic, if the list can be
+  completed but the marks leave no way, it says "No way fits your marks" and draws what Expert would.
+- Marks aren't judged. Shocks, Guided's crosses, Explained and Impossible, walks and wins go by the
+  laid tiles alone.
+- If no tile is wrong, Hint points to a gap whose right material is struck: the selected one, or else
+  the first in reading order. The free second press names the material to restore. Marking ends a hint
+  only by removing the mark that it's about. If that mark comes back, so does the hint, at no cost,
+  just as when a tile is laid and lifted again.
+- Each change of marks is a step for Undo. "Erase all marks" takes the hidden ones too, "Lift all your
+  tiles" keeps them, and Play again clears them. They're saved and shared between tabs, as tiles are,
+  and a floor with only marks is "Begun". A solved floor's marks can't be changed.
+- On a phone of 390 by 780, the plan, both charts, the materials and Pencil show together, even on
+  floor 12. A hint or a refusal is in view when it appears.
+
+## Other rules and limits
+
+- **The doorknob's spark may be zero,** so a list's last spark may have been on a plate, and the charts
+  allow for that. In every answer, though, everyone does get a spark at the doorknob.
+- **A Guided game can be flawless.**
+- **The plain address stays plain.** `/` opens the floor that was played last. So a link to it names no
+  floor, and after a reload, going Back to it may show a different floor than it did.
+- **Two saves at the same instant may lose a move.** A browser has no lock on this storage, so if two
+  tabs save within a few milliseconds, one move is lost, even on different floors.
 
 ## The rules, and how they're kept
 
