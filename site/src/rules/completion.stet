@@ -1,8 +1,9 @@
 // Whether a route that has gaps in it can still give its list of sparks.
 //
-// A strip is the flooring along one route, with none for each gap. There are too many ways to fill
-// one to try them all, but only a few states that a walker can be in, so the search follows those.
+// A strip has the choices for each tile along one route. There are too many ways to pick from them
+// to try them all, but only a few states that a walker can be in, so the search follows those.
 import ./charge { Material, builds_on, fills, sparks_from }
+import ./choices { Choices, picks_from }
 
 part completion_lemmas
 
@@ -10,8 +11,8 @@ part completion_lemmas
 pub data Progress { felt: Size = 0, charge: Int = 0 } where charge >= 0
 
 // Whether filling the strip in as `walk` gives exactly this list.
-pub spec fn completes(walk: [Material], strip: [Material?], list: [Int]) -> Bool {
-  fills(walk, strip) and sparks_from(0, walk) == list
+pub spec fn completes(walk: [Material], strip: [Choices], list: [Int]) -> Bool {
+  picks_from(walk, strip) and sparks_from(0, walk) == list
 }
 
 // Takes one step. Returns none if the step already disagrees with the list.
@@ -31,15 +32,11 @@ fn Progress.ends(self, list: [Int]) -> Bool {
   @felt == list.size - 1 and list[@felt] == @charge
 }
 
-pub fn allows(tile: Material?, material: Material) -> Bool {
-  tile is none or tile == some(material)
-}
-
 // Every state that one step onto `tile` can lead to, without repeats.
-pub fn step_all(states: [Progress], tile: Material?, list: [Int]) -> List<Progress> {
+pub fn step_all(states: [Progress], tile: Choices, list: [Int]) -> List<Progress> {
   claim every state in states {
     every material in Material.all {
-      if allows(tile, material) and state.after(material, list) is some(next) { result.has(next) }
+      if tile.allows(material) and state.after(material, list) is some(next) { result.has(next) }
     }
   }
 
@@ -50,7 +47,7 @@ pub fn step_all(states: [Progress], tile: Material?, list: [Int]) -> List<Progre
   var reached = List<Progress>()
   for state in states {
     for material in Material.all {
-      if allows(tile, material)
+      if tile.allows(material)
           and state.after(material, list) is some(next)
           and not reached.has(next) {
         reached.push(next)
@@ -62,7 +59,7 @@ pub fn step_all(states: [Progress], tile: Material?, list: [Int]) -> List<Progre
 }
 
 // Whether someone who has got this far can finish the list on the rest of their route.
-pub fn Progress.can_finish(self, rest: [Material?], list: [Int]) -> Bool {
+pub fn Progress.can_finish(self, rest: [Choices], list: [Int]) -> Bool {
   claim result == has_ending(self, rest, list)
 
   var states: List<Progress> = [self]
@@ -71,12 +68,14 @@ pub fn Progress.can_finish(self, rest: [Material?], list: [Int]) -> Bool {
       == any state in states { has_ending(state, rest[at..], list) }
 
     states = step_all(states, tile, list)
+    if states.is_empty() { return false }
   }
 
   states.any(state => state.ends(list))
 }
 
-pub fn can_complete(strip: [Material?], list: [Int]) -> Bool {
+// Whether some pick from each tile's choices gives the list.
+pub fn has_a_way(strip: [Choices], list: [Int]) -> Bool {
   claim result == has_ending(Progress {}, strip, list)
 
   // It says no only if there's no way, and yes only if there is one.
@@ -98,29 +97,44 @@ pub fn can_complete(strip: [Material?], list: [Int]) -> Bool {
   Progress {}.can_finish(strip, list)
 }
 
-pub spec fn leads_to(state: Progress, tile: Material?, next: Progress, list: [Int]) -> Bool {
+// The same question for the flooring alone, which has none for each gap.
+pub fn can_complete(flooring: [Material?], list: [Int]) -> Bool {
+  spec strip = unmarked(flooring)
+  claim result == has_ending(Progress {}, strip, list)
+  claim if not result {
+    every walk: List<Material> { not (fills(walk, flooring) and sparks_from(0, walk) == list) }
+  }
+
+  spec found = some_ending(Progress {}, strip, list)
+  claim if result { fills(found, flooring) and sparks_from(0, found) == list }
+
+  has_a_way(flooring.map(tile => Choices(tile)), list)
+}
+
+pub spec fn unmarked(flooring: [Material?]) -> [Choices] { flooring.map(tile => Choices(tile)) }
+
+pub spec fn leads_to(state: Progress, tile: Choices, next: Progress, list: [Int]) -> Bool {
   any material in Material.all {
-    allows(tile, material) and state.after(material, list) == some(next)
+    tile.allows(material) and state.after(material, list) == some(next)
   }
 }
 
 // The search, written as a plain recursion.
-pub spec fn has_ending(state: Progress?, rest: [Material?], list: [Int]) -> Bool {
+pub spec fn has_ending(state: Progress?, rest: [Choices], list: [Int]) -> Bool {
   here = state else return false
   if rest.is_empty() { return here.ends(list) }
-  (allows(rest[0], :carpet) and has_ending(here.after(:carpet, list), rest[1..], list))
-    or (allows(rest[0], :wood) and has_ending(here.after(:wood, list), rest[1..], list))
-    or (allows(rest[0], :metal) and has_ending(here.after(:metal, list), rest[1..], list))
+  (rest[0].allows(:carpet) and has_ending(here.after(:carpet, list), rest[1..], list))
+    or (rest[0].allows(:wood) and has_ending(here.after(:wood, list), rest[1..], list))
+    or (rest[0].allows(:metal) and has_ending(here.after(:metal, list), rest[1..], list))
 }
 
 // One way to fill in the rest, which finishes the list if any way does.
-pub spec fn some_ending(state: Progress?, rest: [Material?], list: [Int]) -> [Material] {
+pub spec fn some_ending(state: Progress?, rest: [Choices], list: [Int]) -> [Material] {
   here = state else return []
   if rest.is_empty() { return [] }
-  material = if allows(rest[0], :carpet)
-      and has_ending(here.after(:carpet, list), rest[1..], list) {
+  material = if rest[0].allows(:carpet) and has_ending(here.after(:carpet, list), rest[1..], list) {
     Material.carpet
-  } else if allows(rest[0], :wood) and has_ending(here.after(:wood, list), rest[1..], list) {
+  } else if rest[0].allows(:wood) and has_ending(here.after(:wood, list), rest[1..], list) {
     Material.wood
   } else {
     Material.metal

@@ -22,3 +22,8 @@ test "the search agrees with trying every filling" (strip: model.Strip, other: m
   list = sparks_of(other)
   expect can_complete(strip, list) == model.fillings(strip).any(walk => sparks_of(walk) == list)
 }
+
+test "the search keeps to each tile's choices" (strip: model.ChoiceStrip, other: model.Walk) {
+  list = sparks_of(other)
+  expect has_a_way(strip, list) == model.picks(strip).any(walk => sparks_of(walk) == list)
+}

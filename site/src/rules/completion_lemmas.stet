@@ -1,13 +1,8 @@
 // These tie the search to the brief's rule, by induction along the route.
 part of completion
 
-pub proof fn no_ending_is_missed(
-  state: Progress,
-  walk: [Material],
-  rest: [Material?],
-  list: [Int],
-) {
-  require fills(walk, rest)
+pub proof fn no_ending_is_missed(state: Progress, walk: [Material], rest: [Choices], list: [Int]) {
+  require picks_from(walk, rest)
   require state.felt <= list.size and sparks_from(state.charge, walk) == list[state.felt..]
   claim has_ending(state, rest, list)
 
@@ -40,10 +35,10 @@ proof fn charge_is_released(charge: Int, walk: [Material]) {
   }
 }
 
-pub proof fn no_ending_is_made_up(state: Progress, rest: [Material?], list: [Int]) {
+pub proof fn no_ending_is_made_up(state: Progress, rest: [Choices], list: [Int]) {
   spec walk = some_ending(state, rest, list)
   claim if has_ending(state, rest, list) {
-    fills(walk, rest)
+    picks_from(walk, rest)
       and state.felt <= list.size
       and sparks_from(state.charge, walk) == list[state.felt..]
   }
@@ -53,12 +48,14 @@ pub proof fn no_ending_is_made_up(state: Progress, rest: [Material?], list: [Int
   }
 }
 
-pub proof fn lifting_breaks_no_list(strip: [Material?], lifted: [Material?], list: [Int]) {
-  require builds_on(strip, lifted)
-  claim if has_ending(Progress {}, strip, list) { has_ending(Progress {}, lifted, list) }
+pub proof fn lifting_breaks_no_list(flooring: [Material?], lifted: [Material?], list: [Int]) {
+  require builds_on(flooring, lifted)
+
+  spec strip = unmarked(flooring)
+  claim if has_ending(Progress {}, strip, list) { has_ending(Progress {}, unmarked(lifted), list) }
 
   no_ending_is_made_up(Progress {}, strip, list)
   if has_ending(Progress {}, strip, list) {
-    no_ending_is_missed(Progress {}, some_ending(Progress {}, strip, list), lifted, list)
+    no_ending_is_missed(Progress {}, some_ending(Progress {}, strip, list), unmarked(lifted), list)
   }
 }

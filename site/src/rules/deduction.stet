@@ -1,7 +1,7 @@
 // Ruling materials out, and solving a floor by nothing else. The crosses under a chart, the hints
 // and the puzzle maker all come through `rules_out`.
 import ./charge { Material, builds_on, fills, sparks_from }
-import ./completion { Progress, can_complete, completes, has_ending }
+import ./completion { Progress, can_complete, completes, has_ending, unmarked }
 import ./puzzle { Puzzle }
 
 part deduction_lemmas
@@ -31,7 +31,7 @@ pub spec fn is_possible(puzzle: Puzzle, floor: [Material?], person: Int) -> Bool
   require floor.size == puzzle.given.size and 0 <= person < puzzle.routes.size
 
   strip = puzzle.routes[person].tiles.map(tile => floor[tile])
-  has_ending(Progress {}, strip, puzzle.lists[person])
+  has_ending(Progress {}, unmarked(strip), puzzle.lists[person])
 }
 
 // Whether this person's list couldn't be completed with `material` on `tile`, if the rest of the

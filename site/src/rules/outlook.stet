@@ -1,10 +1,13 @@
 // What the charge could be at every step of a route. This is what a chart draws. It has a column
 // for each tile, and then one for the doorknob, which releases a charge just as metal does.
-import ./charge { Material, fills, sparks_from }
-import ./completion { Progress, allows, completes, has_ending, step_all }
+import ./charge { Material, sparks_from }
+import ./choices { Choices, picks_from }
+import ./completion { Progress, completes, has_ending, step_all }
 
 part outlook_lemmas
 part outlook_witnesses
+
+const doorknob = Choices { carpet: false, wood: false, metal: true }
 
 // One line of a chart: stepping onto `material` with a charge of `from`.
 pub data Move { from: Int, material: Material }
@@ -47,19 +50,19 @@ pub spec fn is_rising(charges: [Int]) -> Bool {
 pub spec data Way { walk: [Material] }
 
 // Whether some way of filling the gaps makes this move.
-pub spec fn could_happen(move: Move, at: Int, strip: [Material?]) -> Bool {
-  any way: Way { fills(way.walk, strip) and makes(way.walk, at, move) }
+pub spec fn could_happen(move: Move, at: Int, strip: [Choices]) -> Bool {
+  any way: Way { picks_from(way.walk, strip) and makes(way.walk, at, move) }
 }
 
 // Whether some way of completing the list makes this move.
-pub spec fn could_fit(move: Move, at: Int, strip: [Material?], list: [Int]) -> Bool {
+pub spec fn could_fit(move: Move, at: Int, strip: [Choices], list: [Int]) -> Bool {
   any way: Way {
     completes(way.walk, strip, list) and makes(way.walk, at, move)
   }
 }
 
 // For each column, the moves that are part of some way to complete the list.
-pub fn moves_that_fit(strip: [Material?], list: [Int]) -> List<List<Move>> {
+pub fn moves_that_fit(strip: [Choices], list: [Int]) -> List<List<Move>> {
   claim result.size == strip.size + 1
   claim every moves in result { has_no_repeats(moves) }
 
@@ -106,22 +109,22 @@ pub fn moves_that_fit(strip: [Material?], list: [Int]) -> List<List<Move>> {
     progress_keeps_to_list(walk, list, walk.size)
   }
 
-  steps.push(moves_from(states, :metal, [], list))
+  steps.push(moves_from(states, doorknob, [], list))
   steps
 }
 
-fn moves_from(states: [Progress], tile: Material?, rest: [Material?], list: [Int]) -> List<Move> {
+fn moves_from(states: [Progress], tile: Choices, rest: [Choices], list: [Int]) -> List<Move> {
   claim has_no_repeats(result)
   claim every state in states {
     every material in Material.all {
-      if allows(tile, material) and has_ending(state.after(material, list), rest, list) {
+      if tile.allows(material) and has_ending(state.after(material, list), rest, list) {
         result.has(Move { from: state.charge, material })
       }
     }
   }
 
   claim every move in result {
-    allows(tile, move.material) and any state in states {
+    tile.allows(move.material) and any state in states {
       state.charge == move.from and has_ending(state.after(move.material, list), rest, list)
     }
   }
@@ -130,7 +133,7 @@ fn moves_from(states: [Progress], tile: Material?, rest: [Material?], list: [Int
   for state in states {
     for material in Material.all {
       move = Move { from: state.charge, material }
-      if not allows(tile, material) or moves.has(move) { continue }
+      if not tile.allows(material) or moves.has(move) { continue }
       if state.after(material, list) is some(next) and next.can_finish(rest, list) {
         moves.push(move)
       }
@@ -140,12 +143,12 @@ fn moves_from(states: [Progress], tile: Material?, rest: [Material?], list: [Int
   moves
 }
 
-// For each column, the moves that the flooring allows, whatever the list says.
-pub fn moves_by_flooring(strip: [Material?]) -> List<List<Move>> {
+// For each column, the moves that the choices allow, whatever the list says.
+pub fn moves_by_flooring(strip: [Choices]) -> List<List<Move>> {
   claim result.size == strip.size + 1
   claim every moves in result { has_no_repeats(moves) }
   claim every walk: List<Material> {
-    if fills(walk, strip) {
+    if picks_from(walk, strip) {
       every at in 0..=strip.size { shows(result[at], walk, at) }
     }
   }
@@ -159,7 +162,7 @@ pub fn moves_by_flooring(strip: [Material?]) -> List<List<Move>> {
   for at, tile in strip {
     invariant steps.size == at
     invariant every walk: List<Material> {
-      if fills(walk, strip) {
+      if picks_from(walk, strip) {
         (any from in charges { from == charge_at(walk, at) })
           and every done in 0..at { shows(steps[done], walk, done) }
       }
@@ -174,24 +177,24 @@ pub fn moves_by_flooring(strip: [Material?]) -> List<List<Move>> {
     steps.push(moves)
   }
 
-  steps.push(moves_onto(charges, :metal))
+  steps.push(moves_onto(charges, doorknob))
   steps
 }
 
-fn moves_onto(charges: [Int], tile: Material?) -> List<Move> {
+fn moves_onto(charges: [Int], tile: Choices) -> List<Move> {
   claim if is_rising(charges) { has_no_repeats(result) }
   claim every from in charges {
     every material in Material.all {
-      if allows(tile, material) { result.has(Move { from, material }) }
+      if tile.allows(material) { result.has(Move { from, material }) }
     }
   }
 
-  claim every move in result { charges.has(move.from) and allows(tile, move.material) }
+  claim every move in result { charges.has(move.from) and tile.allows(move.material) }
 
   var moves = List<Move>()
   for from in charges {
     for material in Material.all {
-      if allows(tile, material) { moves.push(Move { from, material }) }
+      if tile.allows(material) { moves.push(Move { from, material }) }
     }
   }
 

@@ -5,6 +5,8 @@ fn charges(steps: [List<Move>]) -> List<List<Int>> {
   steps.map(moves => moves.map(move => move.to()).sorted())
 }
 
+fn choices_on(flooring: [Material?]) -> List<Choices> { flooring.map(tile => Choices(tile)) }
+
 // The last is the one at the doorknob.
 fn moves_of(walk: [Material]) -> List<Move> {
   var moves = List<Move>()
@@ -25,27 +27,28 @@ fn expect_exactly(steps: [List<Move>], walks: [List<Material>]) {
 }
 
 test "the list narrows the charges that the flooring allows" {
-  strip: List<Material?> = [:carpet, none, :carpet]
+  strip = choices_on([:carpet, none, :carpet])
   expect charges(moves_by_flooring(strip)) == [[1], [0, 1, 2], [1, 2, 3], [0, 0, 0]]
   expect charges(moves_that_fit(strip, [1, 1])) == [[1], [0], [1], [0]]
   expect charges(moves_that_fit(strip, [4])) == [[], [], [], []]
 }
 
 test "the doorknob releases each charge that could reach it, which may be none" {
-  expect moves_that_fit([:carpet, none], [1])[2].map(move => move.from).sorted() == [0, 1]
+  expect moves_that_fit(choices_on([:carpet, none]), [1])[2].map(move => move.from).sorted()
+    == [0, 1]
   expect moves_by_flooring([]) == [[Move { from: 0, material: :metal }]]
 }
 
 test "a chart has the moves of the fillings that give the list, and no others" (
-  strip: model.Strip,
+  strip: model.ChoiceStrip,
   pick: u16,
 ) {
-  walks = model.fillings(strip)
+  walks = model.picks(strip)
   list = sparks_of(walks[Int(pick) % walks.size])
   expect_exactly(moves_that_fit(strip, list), walks.filter(walk => sparks_of(walk) == list))
 }
 
-test "without the list, a chart has the moves of every filling" (strip: model.Strip) {
+test "without the list, a chart has the moves of every filling" (strip: model.ChoiceStrip) {
   expect moves_by_flooring(strip).size == strip.size + 1
-  expect_exactly(moves_by_flooring(strip), model.fillings(strip))
+  expect_exactly(moves_by_flooring(strip), model.picks(strip))
 }

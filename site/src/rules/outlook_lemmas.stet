@@ -7,7 +7,7 @@ spec fn progress_at(walk: [Material], list: [Int], steps: Int) -> Progress {
 }
 
 // The search accepts the walk's step at `at`, and sees that the list can be finished after it.
-spec fn goes_on(walk: [Material], strip: [Material?], list: [Int], at: Int) -> Bool {
+spec fn goes_on(walk: [Material], strip: [Choices], list: [Int], at: Int) -> Bool {
   (here, next) = (progress_at(walk, list, at), progress_at(walk, list, at + 1))
   0 <= at < min(walk.size, strip.size)
     and here.charge == charge_at(walk, at)
@@ -21,7 +21,7 @@ spec fn ends_at_door(walk: [Material], list: [Int]) -> Bool {
   last.charge == charge_at(walk, walk.size) and has_ending(last.after(:metal, list), [], list)
 }
 
-proof fn every_step_goes_on(walk: [Material], strip: [Material?], list: [Int], at: Int) {
+proof fn every_step_goes_on(walk: [Material], strip: [Choices], list: [Int], at: Int) {
   require completes(walk, strip, list) and 0 <= at < walk.size
   claim goes_on(walk, strip, list, at)
 

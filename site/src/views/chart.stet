@@ -3,6 +3,7 @@ import icons { Icon }
 import ../game { game }
 import ../preferences
 import ../rules/charge { Material }
+import ../rules/choices { Choices }
 import ../rules/outlook { Move, charges_after }
 import ../staff { list_text, who }
 import ./flooring { Flooring }
@@ -55,7 +56,7 @@ view WalkButton(play: game, person: Int) {
 }
 
 view Chart(play: game, person: Int) {
-  live strip = play.board.strip(person)
+  live strip = play.board.strip(person).map(tile => Choices(tile))
   live sparks = play.puzzle.lists[person]
 
   // Nothing fits a list that's impossible, so that chart shows what the floor does instead.
