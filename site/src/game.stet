@@ -7,23 +7,29 @@ import ./rules/charge { Material }
 import ./rules/focus { Focus }
 import ./rules/grid { Heading }
 import ./rules/hint { Hint, hint_for }
+import ./rules/marks { Marks }
 import ./saves
 
 // Where things stand. The same tiles in a later game are a different position.
 data Position { restarts: Int, floor: List<Material?> }
+
+// All that Undo takes back.
+pub data Work { floor: List<Material?>, marks: Marks }
 
 pub helper game(floor_number: FloorNumber) {
   pub live number = floor_number
   pub live puzzle = building.puzzle_on(@number)
   pub live attempt = saves.attempt_on(@number)
   pub live board = Board(@puzzle, @attempt.laid)
+  pub live marks = @attempt.marks
   pub live standings = @puzzle.people().map(person => @board.standing(person))
   pub live is_solved = @board.is_solved()
   pub live walkers = parade(@board)
   pub var focus = Focus(@board)
-  pub var history = undo.History<List<Material?>>.new()
+  pub var history = undo.History<Work>.new()
   live position = Position { restarts: @attempt.restarts, floor: @board.floor }
-  var last_made_here = @position
+  live work = Work { floor: @board.floor, marks: @marks }
+  var last_made_here = (@position, @marks)
 
   // A hint shows only in the position that it was asked for in, and not once the save that counted
   // it has been erased.
@@ -41,9 +47,9 @@ pub helper game(floor_number: FloorNumber) {
 
   // Otherwise Undo would erase what was done in another tab.
   task forget_stale_history {
-    restart on @position
+    restart on @position, @marks
 
-    if @position != @last_made_here { @history.clear() }
+    if (@position, @marks) != @last_made_here { @history.clear() }
   }
 
   pub fn select(tile: Int) {
@@ -57,21 +63,24 @@ pub helper game(floor_number: FloorNumber) {
   // Puts a material on the selected tile.
   pub fn lay(material: Material) {
     objectors = @board.objectors(@focus.tile, material)
-    make_move(@board.laying(@focus.tile, material).floor, is_shock: not objectors.is_empty())
+    floor = @board.laying(@focus.tile, material).floor
+    make_move(Work { ..@work, floor }, is_shock: not objectors.is_empty())
   }
 
-  pub fn lift() { make_move(@board.laying(@focus.tile, none).floor) }
+  pub fn lift() {
+    make_move(Work { ..@work, floor: @board.laying(@focus.tile, none).floor })
+  }
 
-  pub fn lift_all() { make_move(@puzzle.given) }
+  pub fn lift_all() { make_move(Work { ..@work, floor: @puzzle.given }) }
 
   pub fn step_back() {
-    var floor = copy @board.floor
-    if @history.undo(edit floor) { keep(floor) }
+    var changed = copy @work
+    if @history.undo(edit changed) { keep(changed) }
   }
 
   pub fn step_forward() {
-    var floor = copy @board.floor
-    if @history.redo(edit floor) { keep(floor) }
+    var changed = copy @work
+    if @history.redo(edit changed) { keep(changed) }
   }
 
   // Asking again spells out the same hint, and costs no more.
@@ -95,16 +104,16 @@ pub helper game(floor_number: FloorNumber) {
     @focus = Focus(@board)
   }
 
-  fn make_move(floor: [Material?], is_shock: Bool = false) {
-    if @is_solved or floor == @board.floor { return }
-    @history.record(@board.floor)
-    keep(floor, is_shock: is_shock)
+  fn make_move(changed: Work, is_shock: Bool = false) {
+    if @is_solved or changed == @work { return }
+    @history.record(@work)
+    keep(changed, is_shock: is_shock)
   }
 
-  fn keep(floor: [Material?], is_shock: Bool = false) {
-    (before, after) = (@board, Board(@puzzle, floor))
+  fn keep(changed: Work, is_shock: Bool = false) {
+    (before, after) = (@board, Board(@puzzle, changed.floor))
     var next = copy @attempt
-    next.record_move(after, is_shock)
+    next.record_move(after, changed.marks, is_shock)
     if not saves.save(@attempt, next) {
       @history.clear()
       return
@@ -112,6 +121,6 @@ pub helper game(floor_number: FloorNumber) {
 
     @walkers.react(before, after)
     if after.is_solved() { @history.clear() }
-    @last_made_here = @position
+    @last_made_here = (@position, @marks)
   }
 }

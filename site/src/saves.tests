@@ -151,10 +151,15 @@ test "whatever is wrong with a game, and wherever it's saved, just the others ar
     number + `"hints":-1}`,
     number + `"best":"gold"}`,
     number + `"restarts":9223372036854775807}`,
+    number + `"marks":7}`,
+    number + `"marks":{"struck":[{"tile":5,"material":"lava"}]}}`,
+    number
+      + `"marks":{"struck":[{"tile":5,"material":"carpet"},{"tile":5,"material":"wood"},`
+      + `{"tile":5,"material":"metal"}]}}`,
   ]
   var games: List<Text> = [`{"number":2,"best":"flawless"}`, `{"number":40,"hints":2}`]
   sound = games.map(game => json.decode<Attempt>(game))
-  which = each(0..9)
+  which = each(0..12)
   games.insert(which % 3, damaged[which])
 
   tab = open_tab("/")
@@ -174,4 +179,15 @@ test "the first move takes along what an earlier release's tab has only just sav
   tab.reload()
   tab.click("Floor 1: Lobby")
   expect tab.texts(css(".stop small"))[..2] == ["Begun", "Flawless"]
+}
+
+test "a game's saved marks are kept by its next move, and cleared by Play again" {
+  tab = open_tab("/")
+  marks = `"marks":{"struck":[{"tile":5,"material":"carpet"}]}`
+  tab.store(:unsent, "floors", `{"attempts":[{"number":1,` + marks + "}]}")
+  tab.reload()
+  solve_lobby(tab)
+  expect (saved_text(tab) else "").contains(marks)
+  tab.click("Play again")
+  expect json.decode<Saved>(saved_text(tab) else "").attempts[0].marks.struck == []
 }

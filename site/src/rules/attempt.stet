@@ -3,6 +3,7 @@ import json { Json }
 import ./board { Board }
 import ./building { FloorNumber }
 import ./charge { Material }
+import ./marks { Marks }
 
 // A floor is flawless if it was solved with no shocks and no hints.
 pub type Result = unsolved | solved | flawless
@@ -11,6 +12,7 @@ Result is Json
 pub type Attempt {
   pub readonly number: FloorNumber,
   pub readonly laid: List<Material?> = [],
+  pub readonly marks: Marks = Marks(),
   pub readonly shocks: Int = 0,
   pub readonly hints: Int = 0,
   pub readonly best: Result = :unsolved,
@@ -27,7 +29,7 @@ pub type Attempt {
 pub Attempt is Json
 
 pub fn Attempt.new(number: FloorNumber) -> Attempt {
-  claim result.number == number and result.laid.is_empty()
+  claim result.number == number and result.laid.is_empty() and result.marks.struck.is_empty()
   claim result.shocks == 0 and result.hints == 0 and result.best == :unsolved
 
   Attempt { number }
@@ -40,15 +42,16 @@ pub fn Attempt.has_real_counts(self) -> Bool {
   [@shocks, @hints, @restarts].all(count => u32.of(count) is not none)
 }
 
-// Records any change to the floor, including an Undo.
-pub fn Attempt.record_move(edit self, after: Board, is_shock: Bool) {
-  claim @laid == after.floor and @hints == old @hints
+// Records any change to the floor or its marks, including an Undo.
+pub fn Attempt.record_move(edit self, after: Board, marks: Marks, is_shock: Bool) {
+  claim @laid == after.floor and @marks == marks and @hints == old @hints
   claim @shocks - old @shocks == if is_shock { 1 } else { 0 }
   claim (@best != :unsolved) == (old @best != :unsolved or after.is_solved())
   claim (@best == :flawless)
     == (old @best == :flawless or (after.is_solved() and @shocks == 0 and @hints == 0))
 
   @laid = after.floor
+  @marks = marks
   if is_shock { @shocks += 1 }
   if after.is_solved() {
     @best = if @best == :flawless or @is_flawless() { :flawless } else { :solved }
@@ -63,7 +66,7 @@ pub fn Attempt.record_hint(edit self) {
 
 pub fn Attempt.start_over(edit self) {
   claim @laid.is_empty() and @shocks == 0 and @hints == 0 and @best == old @best
-  claim @restarts > old @restarts
+  claim @marks.struck.is_empty() and @restarts > old @restarts
 
   self = Attempt { number: @number, best: @best, restarts: @restarts + 1 }
 }
