@@ -10,6 +10,7 @@
   --paper: #f4f1e8;
   --faint: #9aa6cc;
   --spark: #ffd84d;
+  --pencil: #8fe3ff;
   --good: #6ee7a8;
   --bad: #ff7d7d;
 }

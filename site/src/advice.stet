@@ -2,6 +2,7 @@
 import ./rules/board { Board }
 import ./rules/charge { Material }
 import ./rules/hint { Hint }
+import ./rules/marks { Refusal }
 import ./staff { names, who }
 
 // Points to a tile without giving its material away.
@@ -49,6 +50,14 @@ pub fn complaint(board: Board) -> Text? {
     0 => none
     1 => "Ouch! {names(people)}'s list can't be completed now. Change a tile on that route."
     else => "Ouch! The lists of {names(people)} can't be completed now. Check their routes."
+  }
+}
+
+pub fn why_refused(board: Board, tile: Int, refusal: Refusal) -> Text {
+  name = board.puzzle.grid.name_of(tile)
+  match refusal {
+    :tile_is_laid => "{name} is laid, and only a gap can be marked."
+    :last_material(material) => "You can't strike {material.name}: it's {name}'s last material."
   }
 }
 

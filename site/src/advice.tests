@@ -1,7 +1,5 @@
-import test_tabs { BrowserTab, css, open_tab }
-import ./playing { lay, selected, tile }
-
-fn coach(tab: BrowserTab) -> Text { tab.texts(css(".coach p"))[0] }
+import test_tabs { css, open_tab }
+import ./playing { coach, lay, selected, tile }
 
 test "a hint points to a tile and then spells it out, which counts once" with test_tabs {
   tab = open_tab("/")

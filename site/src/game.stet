@@ -7,7 +7,7 @@ import ./rules/charge { Material }
 import ./rules/focus { Focus }
 import ./rules/grid { Heading }
 import ./rules/hint { Hint, hint_for }
-import ./rules/marks { Marks }
+import ./rules/marks { Marks, Refusal }
 import ./saves
 
 // Where things stand. The same tiles in a later game are a different position.
@@ -44,6 +44,16 @@ pub helper game(floor_number: FloorNumber) {
   }
 
   pub var is_spelled_out = false
+  pub var is_pencil_on = false
+
+  // Why the selected tile's marks weren't changed, until the player does something else.
+  pub var refusal: Refusal? = none
+
+  task forget_refusal {
+    restart on @work, @focus, @is_pencil_on
+
+    @refusal = none
+  }
 
   // Otherwise Undo would erase what was done in another tab.
   task forget_stale_history {
@@ -60,8 +70,22 @@ pub helper game(floor_number: FloorNumber) {
 
   pub fn follow(person: Int) { @focus = @focus.following(@board, person) }
 
-  // Puts a material on the selected tile.
-  pub fn lay(material: Material) {
+  pub fn toggle_pencil() {
+    if not @is_solved { @is_pencil_on = not @is_pencil_on }
+  }
+
+  // What a material's button or key does to the selected tile.
+  pub fn choose(material: Material) {
+    if @is_pencil_on { mark(material) } else { lay(material) }
+  }
+
+  fn mark(material: Material) {
+    var changed = copy @work
+    @refusal = changed.marks.toggle(@board.floor, @focus.tile, material)
+    make_move(changed)
+  }
+
+  fn lay(material: Material) {
     objectors = @board.objectors(@focus.tile, material)
     floor = @board.laying(@focus.tile, material).floor
     make_move(Work { ..@work, floor }, is_shock: not objectors.is_empty())
@@ -72,6 +96,8 @@ pub helper game(floor_number: FloorNumber) {
   }
 
   pub fn lift_all() { make_move(Work { ..@work, floor: @puzzle.given }) }
+
+  pub fn erase_marks() { make_move(Work { ..@work, marks: Marks() }) }
 
   pub fn step_back() {
     var changed = copy @work
@@ -85,6 +111,7 @@ pub helper game(floor_number: FloorNumber) {
 
   // Asking again spells out the same hint, and costs no more.
   pub fn ask_for_hint() {
+    @refusal = none
     @is_spelled_out = @hint is not none
     found = @hint else hint_for(@board, @focus.tile) else return
     if @hint is none {
@@ -102,6 +129,7 @@ pub helper game(floor_number: FloorNumber) {
     next.start_over()
     _ = saves.save(@attempt, next)
     @focus = Focus(@board)
+    @is_pencil_on = false
   }
 
   fn make_move(changed: Work, is_shock: Bool = false) {

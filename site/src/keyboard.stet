@@ -4,12 +4,13 @@ import ./game { game }
 import ./rules/charge { Material }
 import ./rules/grid { Heading }
 
-pub type Order = go(Heading) | lay(Material) | lift | hint | undo | redo
+pub type Order = go(Heading) | choose(Material) | pencil | lift | hint | undo | redo
 
 pub const commands: List<Command<Order>> = [
-  Command { id: :lay(:carpet), label: "Lay carpet", keys: "c" },
-  Command { id: :lay(:wood), label: "Lay wood", keys: "w" },
-  Command { id: :lay(:metal), label: "Lay metal", keys: "m" },
+  Command { id: :choose(:carpet), label: "Lay or mark carpet", keys: "c" },
+  Command { id: :choose(:wood), label: "Lay or mark wood", keys: "w" },
+  Command { id: :choose(:metal), label: "Lay or mark metal", keys: "m" },
+  Command { id: :pencil, label: "Turn Pencil on or off", keys: "p" },
   Command { id: :lift, label: "Lift the tile", keys: "backspace" },
   Command { id: :hint, label: "Ask for a hint", keys: "h" },
   Command { id: :go(:west), label: "Move left", keys: "left" },
@@ -26,7 +27,8 @@ pub fn carry_out(order: Order, play: game) {
       play.move_focus(heading)
       Window.focus("tile-{play.focus.tile}")
     }
-    :lay(material) => play.lay(material)
+    :choose(material) => play.choose(material)
+    :pencil => play.toggle_pencil()
     :lift => play.lift()
     :hint => play.ask_for_hint()
     :undo => play.step_back()

@@ -8,13 +8,29 @@ pub fn lay(tab: BrowserTab, name: Str, material: Str) {
   tab.click(material)
 }
 
+// Strikes a material off a tile, or restores it, and leaves Pencil on.
+pub fn mark(tab: BrowserTab, name: Str, material: Str) {
+  if not is_pencil_on(tab) { tab.click("Pencil") }
+  tab.click(tile(name))
+  tab.click(material)
+}
+
+pub fn is_pencil_on(tab: BrowserTab) -> Bool { tab.attribute("Pencil", "aria-checked") == "true" }
+
+// The initials of the marks that the plan draws on a tile.
+pub fn marks_on(tab: BrowserTab, name: Str) -> Text {
+  tab.texts(css(".plan .tile[aria-label^='{name},'] .strike")).join("")
+}
+
+pub fn coach(tab: BrowserTab) -> Text { tab.texts(css(".coach p"))[0] }
+
 // What the plan draws on a tile.
 pub fn flooring(tab: BrowserTab, name: Str) -> Text? {
   tab.attribute(css(".plan .tile[aria-label^='{name},'] .flooring"), "data-material")
 }
 
 pub fn selected(tab: BrowserTab) -> Text {
-  tab.texts(css(".plan .tile[aria-current] text")).join(" ")
+  tab.texts(css(".plan .tile[aria-current] > text")).join(" ")
 }
 
 // A part of one person's statement.

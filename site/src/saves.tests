@@ -1,6 +1,6 @@
 import json
 import test_tabs { TabStorageArea, css, open_tab }
-import ./playing { flooring, lay, saved_text, selected, solve_lobby, while_frozen }
+import ./playing { flooring, lay, mark, marks_on, saved_text, selected, solve_lobby, while_frozen }
 
 with test_tabs
 
@@ -190,4 +190,41 @@ test "a game's saved marks are kept by its next move, and cleared by Play again"
   expect (saved_text(tab) else "").contains(marks)
   tab.click("Play again")
   expect json.decode<Saved>(saved_text(tab) else "").attempts[0].marks.struck == []
+}
+
+test "a game from before the pencil opens as it was, and two tabs share its marks (case 8)" {
+  first = open_tab("/")
+  laid = `["wood","carpet","carpet","wood","carpet","carpet",null,"carpet","carpet",null,"carpet","wood"]`
+  rest = `,"shocks":1,"hints":0,"best":"solved","restarts":1}]}`
+  first.store(:unsent, "floors", `{"attempts":[{"number":1,"laid":` + laid + rest)
+  first.reload()
+  second = open_tab("/")
+  expect flooring(first, "B2") == "carpet" and first.count(css(".strike")) == 0
+  expect first.texts(css(".tally")) == ["2 tiles to lay · 1 shock"]
+  mark(first, "B3", "Metal")
+  expect marks_on(second, "B3") == "M"
+  lay(second, "C2", "Metal")
+  for tab in [first, second] {
+    expect marks_on(tab, "B3") == "M" and flooring(tab, "C2") == "metal"
+  }
+
+  first.click("Floor 1: Lobby")
+  expect first.texts(css(".stop small"))[0] == "Solved"
+}
+
+test "Undo can't erase a mark that another tab has made" {
+  (first, second) = (open_tab("/"), open_tab("/"))
+  lay(first, "B2", "Carpet")
+  mark(second, "B3", "Metal")
+  expect first.is_disabled("Undo") and not second.is_disabled("Undo")
+}
+
+test "a tab that has missed a mark catches up, and neither marks nor lays over it" {
+  tab = open_tab("/")
+  mark(tab, "B2", "Wood")
+  if each(false, true) { tab.click("Pencil") }
+  while_frozen(tab, other => mark(other, "B2", "Metal"))
+  newest = saved_text(tab)
+  tab.click(each("Carpet", "Erase all marks", "Undo"))
+  expect saved_text(tab) == newest and marks_on(tab, "B2") == "WM" and tab.is_disabled("Undo")
 }

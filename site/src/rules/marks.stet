@@ -32,6 +32,10 @@ pub fn Marks.shows(self, floor: [Material?], tile: Int, material: Material) -> B
   floor[tile] is none and @has(tile, material)
 }
 
+pub fn Marks.shown_on(self, floor: [Material?], tile: Int) -> List<Material> {
+  Material.all.filter(material => @shows(floor, tile, material))
+}
+
 pub type Refusal = tile_is_laid | last_material(Material)
 
 // Strikes a material off a gap, or restores it.

@@ -9,6 +9,7 @@ import ../staff { list_text, who }
 import ./flooring { Flooring }
 import ./geometry { starburst }
 import ./plot { Plot, baseline, chart_width }
+import ./strike { Strike }
 
 const strip_middle = baseline + 34.0
 
@@ -106,6 +107,7 @@ view Axis(layout: Plot) {
 view Step(play: game, person: Int, step: Int, layout: Plot) {
   tile = play.puzzle.routes[person].tiles[step]
   material = play.board.floor[tile]
+  struck = play.marks.shown_on(play.board.floor, tile)
   width = layout.column_width() - 2.0
 
   <g
@@ -125,7 +127,14 @@ view Step(play: game, person: Int, step: Int, layout: Plot) {
       rx="7"
     />
     <g transform="scale(0.38)"><Flooring material={material}/></g>
-    if play.puzzle.is_unknown(tile) { <text>{play.puzzle.grid.name_of(tile)}</text> }
+    if play.puzzle.is_unknown(tile) {
+      <text y={if struck.is_empty() { 0 } else { -10 }}>{play.puzzle.grid.name_of(tile)}</text>
+    }
+    for at, crossed in struck key crossed {
+      <g transform="translate({20 * at - 10 * (struck.size - 1)} 11) scale(0.5)">
+        <Strike material={crossed}/>
+      </g>
+    }
     if material is none and preferences.assistance == :guided {
       <Options play={play} person={person} tile={tile}/>
     }

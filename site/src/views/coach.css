@@ -11,6 +11,7 @@
 }
 
 p { flex: 1; margin: 0; font-size: 0.95rem; line-height: 1.35; }
+strong { display: block; color: var(--pencil); }
 button { flex: none; }
 
 .shocked { background: #4a2134; animation: jolt 0.3s; }

@@ -17,11 +17,18 @@ pub view Coach(play: game) {
         }
       } else if @complaint is some(complaint) {
         {complaint}
+      } else if play.refusal is not none {
+        ""
+      } else if play.is_pencil_on {
+        "Pencil is on. Choose a material to strike it off the selected gap, or to restore it."
       } else if play.number == 1 {
         {advice.lobby_lesson(play.board, play.focus.tile)}
       } else {
         "Pick a dashed tile, and lay the material that suits both of its routes. "
         {preferences.assistance.summary}
+      }
+      if play.refusal is some(refusal) {
+        <strong class="refusal">{advice.why_refused(play.board, play.focus.tile, refusal)}</strong>
       }
     </p>
     <button on.click={play.ask_for_hint()}>

@@ -2,7 +2,7 @@
   position: sticky;
   bottom: 0;
   display: grid;
-  grid-template-columns: 2.6rem repeat(3, 1fr) auto;
+  grid-template-columns: 2.6rem repeat(3, 1fr) auto auto;
   gap: 0.5rem;
   align-items: center;
   padding: 0.6rem;
@@ -33,7 +33,26 @@ small { display: block; font-size: 0.72rem; font-weight: 400; color: var(--faint
 .material:hover { border-color: var(--faint); }
 .material[aria-pressed="true"] { border-color: var(--spark); }
 .ruled-out b { text-decoration: line-through; color: var(--faint); }
-.ruled-out :global(.swatch) { opacity: 0.3; }
+.ruled-out:not(.struck) :global(.swatch) { opacity: 0.3; }
+
+.pencil {
+  display: grid;
+  gap: 0.1rem;
+  align-self: stretch;
+  place-content: center;
+  justify-items: center;
+  padding: 0 0.4rem;
+  border: 2px solid var(--border);
+  border-radius: 10px;
+  font-size: 0.75rem;
+  font-weight: 600;
+}
+
+.marking { border-color: var(--pencil); background: #173a52; box-shadow: 0 0 0 1px var(--pencil); }
+.marking :is(h2, h2 small) { color: var(--pencil); }
+.marking .material { border-style: dashed; }
+.marking .material:not([aria-pressed="true"]) { border-color: var(--pencil); }
+.marking .pencil { border-color: var(--pencil); background: var(--pencil); color: var(--ink); }
 
 .tools { display: flex; flex-wrap: wrap; gap: 0.25rem; align-items: center; }
 .tally { margin: 0 auto 0 0.5rem; font-size: 0.9rem; color: var(--faint); }

@@ -6,14 +6,29 @@ import ../rules/charge { Material }
 import ../rules/puzzle { gaps }
 import ../staff { names }
 import ./flooring { Swatch }
+import ./strike { Strike }
 
 pub view Palette(play: game) {
   name = play.puzzle.grid.name_of(play.focus.tile)
   laid = play.board.floor[play.focus.tile]
 
-  <div class="materials" role="group" aria-label="Flooring for {name}">
-    <h2><small>"Tile "</small>{name}</h2>
+  <div
+    class="materials"
+    class.marking={play.is_pencil_on}
+    role="group"
+    aria-label={if play.is_pencil_on { "Marks for {name}" } else { "Flooring for {name}" }}
+  >
+    <h2><small>if play.is_pencil_on { "Mark " } else { "Tile " }</small>{name}</h2>
     for material in Material.all { <MaterialButton play={play} material={material}/> }
+    <button
+      class="plain pencil"
+      role="switch"
+      aria-checked={play.is_pencil_on}
+      disabled={play.is_solved}
+      on.click={play.toggle_pencil()}
+    >
+      <Icon name={icons.pencil}/>"Pencil"
+    </button>
     <button
       class="ghost icon"
       aria-label="Lift this tile"
@@ -30,17 +45,31 @@ view MaterialButton(play: game, material: Material) {
   live objectors = play.board.objectors(play.focus.tile, material)
 
   is_crossed_off = preferences.assistance == :guided and not @objectors.is_empty()
+  is_struck = play.marks.shows(play.board.floor, play.focus.tile, material)
 
   <button
     class="plain material"
     class.ruled-out={is_crossed_off}
+    class.struck={is_struck}
     aria-label={material.label}
-    aria-describedby="about-{material.name}"
+    aria-describedby={if is_struck { "struck-{material.name} about-{material.name}" } else { "about-{material.name}" }}
     aria-pressed={play.board.floor[play.focus.tile] == some(material)}
     disabled={play.is_solved}
-    on.click={play.lay(material)}
+    on.click={play.choose(material)}
   >
-    <Swatch material={material}/>
+    if is_struck {
+      <svg
+        id="struck-{material.name}"
+        class="swatch"
+        viewBox="-20 -20 40 40"
+        role="img"
+        aria-label="struck off"
+      >
+        <Strike material={material}/>
+      </svg>
+    } else {
+      <Swatch material={material}/>
+    }
     <span>
       <b>{material.label}</b>
       <small id="about-{material.name}">
@@ -98,6 +127,15 @@ pub view Tools(play: game) {
       on.click={play.lift_all()}
     >
       <Icon name={icons.rotate_ccw}/>
+    </button>
+    <button
+      class="ghost icon"
+      aria-label="Erase all marks"
+      data-tip="Erase all marks"
+      disabled={play.is_solved or play.marks.struck.is_empty()}
+      on.click={play.erase_marks()}
+    >
+      <Icon name={icons.pencil_off}/>
     </button>
   </div>
 }

@@ -28,6 +28,8 @@ text { text-anchor: middle; dominant-baseline: central; font-weight: 700; }
   transition: transform 0.14s ease-out;
 }
 
+.marking .cursor { stroke: var(--pencil); stroke-dasharray: 14 8; filter: drop-shadow(0 0 6px var(--pencil)); }
+
 .casing, .line { fill: none; stroke-linecap: round; pointer-events: none; }
 .casing { stroke: var(--ink); stroke-width: 7; opacity: 0.4; transition: 0.2s; }
 .line { stroke: currentColor; stroke-width: 3.5; opacity: 0.7; transition: 0.2s; }

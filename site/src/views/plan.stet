@@ -4,6 +4,7 @@ import ../rules/charge { Material }
 import ../staff { list_text, who }
 import ./flooring { Flooring, flooring_name }
 import ./geometry { Point, center_of, route_path, tile_size }
+import ./strike { Strike }
 import ./walker { Walker }
 
 const corridor_width = 104
@@ -15,6 +16,7 @@ pub view Plan(play: game) {
   <svg
     class="plan"
     class.solved={play.is_solved}
+    class.marking={play.is_pencil_on}
     viewBox="{-corridor_width} {-corridor_width} {width + margins} {height + margins}"
     role="group"
     aria-label="Floor plan"
@@ -32,7 +34,8 @@ pub view Plan(play: game) {
 view Tile(play: game, tile: Int) {
   name = play.puzzle.grid.name_of(tile)
   material = play.board.floor[tile]
-  label = "{name}, {flooring_name(material)}"
+  struck = play.marks.shown_on(play.board.floor, tile)
+  label = "{name}, {flooring_name(material)}{marks_text(struck)}"
   is_selected = play.focus.tile == tile
 
   <g transform="translate({center_of(play.puzzle.grid.spot_of(tile)).text()})">
@@ -48,12 +51,27 @@ view Tile(play: game, tile: Int) {
         on.keydown.enter={play.select(tile)}
       >
         <Patch name={name} material={material} key={material}/>
+        for crossed in struck {
+          <g transform="translate({corner_for(crossed)})"><Strike material={crossed}/></g>
+        }
       </g>
     } else {
       <g class="tile" role="img" aria-label={label}><Flooring material={material}/></g>
     }
     <rect class="seam" x="-50" y="-50" width="100" height="100"/>
   </g>
+}
+
+fn marks_text(struck: [Material]) -> Text {
+  if struck.is_empty() { return "" }
+  ", {struck.map(material => material.name).join(" and ")} struck off"
+}
+
+// Routes leave a tile's corners clear, and its name has the fourth.
+table corner_for(material: Material) -> Str {
+  :carpet => "27 -27"
+  :wood   => "-27 27"
+  :metal  => "27 27"
 }
 
 // A tile that's the player's to lay. Its name is what tells it from a given one.

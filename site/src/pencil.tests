@@ -1,0 +1,81 @@
+import test_tabs { css, open_tab }
+import ./playing {
+  coach, flooring, is_pencil_on, lay, mark, marks_on, of_person, saved_text, solve_lobby, tile,
+}
+
+with test_tabs
+
+test "while Pencil is on, the keys strike a material off or restore it, and lay nothing" {
+  tab = open_tab("/")
+  expect not is_pencil_on(tab) and tab.count(css(".marking")) == 0
+  for key in ["p", "m", "c", "w", "c", "w"] { tab.press(key) }
+  expect is_pencil_on(tab) and tab.count(css(".marking")) == 2
+  expect coach(tab).starts_with("Pencil is on.")
+  expect marks_on(tab, "B2") == "WM" and flooring(tab, "B2") == "unknown"
+  expect tab.texts(css(".tally")) == ["3 tiles to lay"]
+  for key in ["p", "c"] { tab.press(key) }
+  expect flooring(tab, "B2") == "carpet"
+}
+
+test "a mark shows on the plan, under both charts, on its button and to a screen reader" {
+  tab = open_tab("/")
+  mark(tab, "B2", "Metal")
+  mark(tab, "B2", "Carpet")
+  expect tab.name_of(tile("B2")) == "B2, unknown, carpet and metal struck off"
+  for name in ["Mia", "Otto"] {
+    expect tab.texts(of_person(name, ".selected .strike")) == ["C", "M"]
+  }
+
+  expect tab.texts(css(".struck b")) == ["Carpet", "Metal"] and tab.count(css(".ruled-out")) == 0
+  expect tab.attribute("Metal", "aria-describedby") == "struck-metal about-metal"
+  expect tab.name_of(css("#struck-metal")) == "struck off"
+  expect tab.attribute("Wood", "aria-describedby") == "about-wood"
+}
+
+test "Pencil is off whenever a floor opens, and can't disturb one that's solved" {
+  (tab, other) = (open_tab("/"), open_tab("/"))
+  mark(tab, "B2", "Wood")
+  expect not is_pencil_on(other)
+  solve_lobby(other)
+  won = saved_text(tab)
+  for key in ["w", "m"] { tab.press(key) }
+  expect saved_text(tab) == won and tab.is_disabled("Erase all marks")
+  tab.click("Play again")
+  expect not is_pencil_on(tab) and coach(tab).starts_with("Everyone keeps")
+  tab.click("Pencil")
+  tab.click("Floor 1: Lobby")
+  tab.click(css(".stop", showing: "Mail Room"))
+  expect not is_pencil_on(tab)
+}
+
+test "a refusal says why, changes nothing, and stays until the player does something else" {
+  tab = open_tab("/")
+  lay(tab, "B2", "Carpet")
+  before = saved_text(tab)
+  mark(tab, "B2", "Wood")
+  expect coach(tab) == "B2 is laid, and only a gap can be marked." and saved_text(tab) == before
+  tab.press(each("right", "p", "backspace", "ctrl+z", "h"))
+  expect tab.count(css(".refusal")) == 0
+}
+
+test "lifting every tile keeps the marks, and erasing them takes hidden ones too (case 7)" {
+  tab = open_tab("/?floor=2")
+  expect tab.is_disabled("Erase all marks")
+  mark(tab, "B4", "Wood")
+  tab.click("Pencil")
+  lay(tab, "B4", "Carpet")
+  mark(tab, "D2", "Metal")
+  tab.click("Lift all your tiles")
+  expect marks_on(tab, "B4") == "W" and marks_on(tab, "D2") == "M"
+  tab.click("Undo")
+  tab.click("Erase all marks")
+  expect flooring(tab, "B4") == "carpet" and tab.is_disabled("Erase all marks")
+  tab.click(tile("B4"))
+  tab.click("Lift this tile")
+  expect flooring(tab, "B4") == "unknown" and tab.count(css(".strike")) == 0
+  for _ in 0..2 { tab.click("Undo") }
+  expect flooring(tab, "B4") == "carpet" and marks_on(tab, "B4") == ""
+  expect marks_on(tab, "D2") == "M"
+  tab.click("Lift this tile")
+  expect marks_on(tab, "B4") == "W"
+}
