@@ -1,9 +1,15 @@
-import test_tabs { css, open_tab }
+import test_tabs { BrowserTab, css, open_tab }
 import ./playing {
-  coach, flooring, is_pencil_on, lay, mark, marks_on, of_person, saved_text, solve_lobby, tile,
+  charges, coach, flooring, is_pencil_on, lay, mark, marks_on, of_person, saved_text, solve_lobby,
+  tile,
 }
 
 with test_tabs
+
+const no_way = "No way fits your marks"
+
+// A chart as the ticket writes it.
+fn chart(tab: BrowserTab, name: Str) -> Text { charges(tab, name).replace(" or ", "/") }
 
 test "while Pencil is on, the keys strike a material off or restore it, and lay nothing" {
   tab = open_tab("/")
@@ -78,4 +84,62 @@ test "lifting every tile keeps the marks, and erasing them takes hidden ones too
   expect marks_on(tab, "D2") == "M"
   tab.click("Lift this tile")
   expect marks_on(tab, "B4") == "W"
+}
+
+test "marks narrow a chart, and lay nothing (case 1)" {
+  tab = open_tab("/?floor=2")
+  tab.click(tile("B4"))
+  expect chart(tab, "Mia") == "0, 0/1, 1/2, 2/3, 0/3"
+  for material in ["Wood", "Metal"] { mark(tab, "B4", material) }
+  expect chart(tab, "Mia") == "0, 1, 2, 2/3, 0/3"
+  mark(tab, "C3", "Carpet")
+  expect chart(tab, "Mia") == "0, 1, 2, 2, 3"
+  tab.click("Expert")
+  expect chart(tab, "Mia") == "0, 1, 2, 0/2, 0/1/2/3"
+  expect tab.texts(css(".tally")) == ["7 tiles to lay"] and tab.count(css(".walk")) == 0
+}
+
+test "a chart says when no way fits the marks, and nothing else judges them (case 2)" {
+  tab = open_tab("/")
+  mark(tab, "B2", "Carpet")
+  expect tab.has_text(of_person("Mia", "header"), no_way)
+  expect not tab.has_text(of_person("Otto", "header"), no_way)
+  expect chart(tab, "Mia") == "1, 0/1, 0/1/2, 1/2/3" and chart(tab, "Otto") == "0, 1, 1, 2"
+  expect tab.count(css(".impossible")) == 0 and tab.texts(css(".tally")) == ["3 tiles to lay"]
+  tab.click("Expert")
+  expect chart(tab, "Mia") == "1, 0/1, 0/1/2, 1/2/3" and not tab.is_visible(no_way)
+  tab.click("Guided")
+  expect tab.is_visible(no_way) and tab.texts(css(".material.ruled-out b")) == ["Wood", "Metal"]
+  expect tab.count(of_person("Mia", ".selected .ruled-out")) == 2
+  expect tab.count(of_person("Mia", ".selected .carpet.ruled-out")) == 0
+}
+
+test "a struck material can be laid, which hides its mark until it's lifted (case 3)" {
+  tab = open_tab("/")
+  mark(tab, "B2", "Carpet")
+  tab.click("Pencil")
+  tab.click("Carpet")
+  expect tab.texts(css(".tally")) == ["2 tiles to lay"] and tab.count(css(".strike")) == 0
+  expect chart(tab, "Mia") == "1, 2, 0, 1" and not tab.is_visible(no_way)
+  tab.click("Lift this tile")
+  expect marks_on(tab, "B2") == "C" and tab.is_visible(no_way)
+  solve_lobby(tab)
+  expect tab.is_visible("Flawless: no shocks and no hints.")
+  tab.click("Play again")
+  expect tab.count(css(".strike")) == 0 and tab.is_disabled("Erase all marks")
+}
+
+test "a gap's last material stays, and marks are undone, redone and saved (case 4)" {
+  tab = open_tab("/")
+  for material in ["Carpet", "Metal"] { mark(tab, "B3", material) }
+  expect chart(tab, "Otto") == "0, 1, 2, 2"
+  tab.click("Wood")
+  expect coach(tab) == "You can't strike wood: it's B3's last material."
+  tab.click("Undo")
+  expect marks_on(tab, "B3") == "C" and chart(tab, "Otto") == "0, 1, 2, 0/2"
+  tab.click("Redo")
+  tab.reload()
+  expect marks_on(tab, "B3") == "CM" and not is_pencil_on(tab)
+  tab.click("Floor 1: Lobby")
+  expect tab.texts(css(".stop small"))[0] == "Begun"
 }

@@ -1,6 +1,7 @@
 // The player's pencil marks. A Board knows nothing of them, so they can't change how it's judged.
 import json { Json }
 import ./charge { Material }
+import ./choices { Choices }
 
 // This material has been struck off this tile.
 pub data Mark { tile: Int, material: Material }
@@ -34,6 +35,14 @@ pub fn Marks.shows(self, floor: [Material?], tile: Int, material: Material) -> B
 
 pub fn Marks.shown_on(self, floor: [Material?], tile: Int) -> List<Material> {
   Material.all.filter(material => @shows(floor, tile, material))
+}
+
+// What's laid on a tile, or else the materials that haven't been struck off it.
+pub fn Marks.choices_on(self, floor: [Material?], tile: Int) -> Choices {
+  require 0 <= tile < floor.size
+
+  if floor[tile] is not none { return Choices(floor[tile]) }
+  Choices { carpet: not @has(tile, :carpet), wood: not @has(tile, :wood), metal: not @has(tile, :metal) }
 }
 
 pub type Refusal = tile_is_laid | last_material(Material)

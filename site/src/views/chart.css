@@ -21,6 +21,7 @@ h2 { margin: 0; font-size: 1.2rem; color: inherit; }
 
 .standing { margin-inline-start: auto; font-size: 0.85rem; color: var(--good); }
 .impossible .standing { color: var(--bad); }
+.no-way { font-size: 0.85rem; font-weight: 600; color: var(--pencil); }
 
 .chart { display: block; width: 100%; user-select: none; }
 text { text-anchor: middle; dominant-baseline: central; }
@@ -57,7 +58,7 @@ text { text-anchor: middle; dominant-baseline: central; }
 @media (width < 32rem) {
   header { column-gap: 0.3rem; font-size: 0.8rem; }
   h2 { font-size: 1rem; }
-  .standing { font-size: 0.75rem; }
+  .standing, .no-way { font-size: 0.75rem; }
 }
 
 /* Beside the plan, both charts share whatever height the rest of the column leaves. */

@@ -3,7 +3,7 @@ import icons { Icon }
 import ../game { game }
 import ../preferences
 import ../rules/charge { Material }
-import ../rules/choices { Choices }
+import ../rules/charting { chart_for }
 import ../rules/outlook { Move, charges_after }
 import ../staff { list_text, who }
 import ./flooring { Flooring }
@@ -14,6 +14,8 @@ import ./strike { Strike }
 const strip_middle = baseline + 34.0
 
 pub view Statement(play: game, person: Int) {
+  live charting = chart_for(play.board, play.marks, person, preferences.assistance != :expert)
+
   standing = play.standings[person]
 
   <section
@@ -36,9 +38,10 @@ pub view Statement(play: game, person: Int) {
           :impossible => "Impossible"
         }
       </span>
+      <span class="no-way" role="status">if @charting.no_way_fits { "No way fits your marks" }</span>
       <WalkButton play={play} person={person}/>
     </header>
-    <Chart play={play} person={person}/>
+    <Chart play={play} person={person} steps={@charting.columns}/>
   </section>
 }
 
@@ -56,30 +59,20 @@ view WalkButton(play: game, person: Int) {
   </button>
 }
 
-view Chart(play: game, person: Int) {
-  live strip = play.board.strip(person).map(tile => Choices(tile))
-  live sparks = play.puzzle.lists[person]
-
-  // Nothing fits a list that's impossible, so that chart shows what the floor does instead.
-  live follows_list = play.standings[person] != :impossible and preferences.assistance != :expert
-  live steps = if @follows_list {
-    outlook.moves_that_fit(@strip, @sparks)
-  } else {
-    outlook.moves_by_flooring(@strip)
-  }
-
-  live layout = Plot(@steps, @sparks)
+view Chart(play: game, person: Int, steps: [List<Move>]) {
+  live length = play.puzzle.routes[person].tiles.size
+  live layout = Plot(steps, play.puzzle.lists[person])
 
   <svg
     class="chart"
     viewBox="0 0 {chart_width} {strip_middle + 42.0}"
     role="img"
-    aria-label={describe(@steps[..@strip.size])}
+    aria-label={describe(steps[..@length])}
   >
-    for step in 0..@strip.size {
+    for step in 0..@length {
       <Step play={play} person={person} step={step} layout={@layout}/>
     }
-    <Doorknob x={@layout.x(F64(@strip.size) + 0.5)}/>
+    <Doorknob x={@layout.x(F64(@length) + 0.5)}/>
     <Axis layout={@layout}/>
     for column in 0..@layout.columns.size { <Moves layout={@layout} column={column}/> }
     <Charges layout={@layout}/>
