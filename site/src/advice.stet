@@ -8,8 +8,12 @@ import ./staff { names, who }
 // Points to a tile without giving its material away.
 pub fn nudge(board: Board, hint: Hint) -> Text {
   name = board.puzzle.grid.name_of(hint.tile)
-  if hint.forced is none {
+  if hint.remedy is :lift {
     return "The lists can't all be completed with {name} as it is. Lift it."
+  }
+
+  if hint.remedy is :restore(_) {
+    return "A mark on {name} strikes off the material that belongs there."
   }
 
   if sole_witness(board, hint.tile) is some(person) {
@@ -20,7 +24,13 @@ pub fn nudge(board: Board, hint: Hint) -> Text {
 }
 
 pub fn spell_out(board: Board, hint: Hint) -> Text {
-  forced = hint.forced else return nudge(board, hint)
+  name = board.puzzle.grid.name_of(hint.tile)
+  forced = match hint.remedy {
+    :lift => return nudge(board, hint)
+    :restore(material) => return "Restore {material.name} on {name}."
+    :lay(material) => material
+  }
+
   witnesses: List<Int> = if sole_witness(board, hint.tile) is some(person) {
     [person]
   } else {
@@ -32,7 +42,7 @@ pub fn spell_out(board: Board, hint: Hint) -> Text {
     "{who(person).label}'s list rules out {materials.join(" and ")}"
   })
 
-  "{reasons.join(", and ")}. So {board.puzzle.grid.name_of(hint.tile)} is {forced.name}."
+  "{reasons.join(", and ")}. So {name} is {forced.name}."
 }
 
 fn ruled_out(board: Board, person: Int, tile: Int) -> List<Material> {

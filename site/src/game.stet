@@ -37,6 +37,7 @@ pub helper game(floor_number: FloorNumber) {
 
   pub live hint: Hint? = if @last_hint is some((asked_in, given))
       and asked_in == @position
+      and given.still_applies(@marks)
       and @attempt.hints > 0 {
     given
   } else {
@@ -113,7 +114,7 @@ pub helper game(floor_number: FloorNumber) {
   pub fn ask_for_hint() {
     @refusal = none
     @is_spelled_out = @hint is not none
-    found = @hint else hint_for(@board, @focus.tile) else return
+    found = @hint else hint_for(@board, @marks, @focus.tile) else return
     if @hint is none {
       var next = copy @attempt
       next.record_hint()

@@ -1,12 +1,18 @@
+import json
 import test_tabs { BrowserTab, css, open_tab }
 import ./playing {
-  charges, coach, flooring, is_pencil_on, lay, mark, marks_on, of_person, saved_text, solve_lobby,
-  tile,
+  charges, coach, flooring, is_pencil_on, lay, mark, marks_on, of_person, saved_text, selected,
+  solve_lobby, tile,
 }
+import ./rules/saved { Saved }
 
 with test_tabs
 
 const no_way = "No way fits your marks"
+
+fn hints_counted(tab: BrowserTab) -> Int {
+  json.decode<Saved>(saved_text(tab) else "").attempts[0].hints
+}
 
 // A chart as the ticket writes it.
 fn chart(tab: BrowserTab, name: Str) -> Text { charges(tab, name).replace(" or ", "/") }
@@ -142,4 +148,79 @@ test "a gap's last material stays, and marks are undone, redone and saved (case 
   expect marks_on(tab, "B3") == "CM" and not is_pencil_on(tab)
   tab.click("Floor 1: Lobby")
   expect tab.texts(css(".stop small"))[0] == "Begun"
+}
+
+test "a hint names a wrongly marked gap, then its material, until that's restored (case 5)" {
+  tab = open_tab("/?floor=2")
+  mark(tab, "C3", "Wood")
+  mark(tab, "D1", "Carpet")
+  tab.click(tile("B4"))
+  tab.click("Hint")
+  nudge = "A mark on D1 strikes off the material that belongs there."
+  expect selected(tab) == "D1" and coach(tab) == nudge
+  mark(tab, "D2", "Metal")
+  expect coach(tab) == nudge
+  tab.click("Tell me")
+  expect coach(tab) == "Restore carpet on D1." and hints_counted(tab) == 1
+  tab.click("Carpet")
+  expect marks_on(tab, "D1") == "" and tab.count(css(".hinting")) == 0
+  tab.click("Hint")
+  expect selected(tab) == "C3" and hints_counted(tab) == 2
+}
+
+test "a wrong tile comes before a wrong mark, and a refusal doesn't hide the hint (case 6)" {
+  tab = open_tab("/")
+  mark(tab, "C2", "Carpet")
+  tab.click("Pencil")
+  lay(tab, "B2", "Wood")
+  expect tab.texts(of_person("Mia", ".standing")) == ["Impossible"] and not tab.is_visible(no_way)
+  expect chart(tab, "Mia") == "1, 1, 0/1, 1/2"
+  mark(tab, "B3", "Wood")
+  tab.click("Hint")
+  expect selected(tab) == "B2"
+  before = saved_text(tab)
+  tab.press("c")
+  expect saved_text(tab) == before and tab.texts(css(".tally")) == ["2 tiles to lay · 1 shock"]
+  expect tab.is_visible("B2 is laid, and only a gap can be marked.")
+  expect coach(tab).starts_with("The lists can't all be completed with B2 as it is.")
+}
+
+test "a hint prefers the selected gap's wrong mark, and ignores one that's hidden" {
+  tab = open_tab("/")
+  for (name, right) in [("B2", "Carpet"), ("C2", "Metal"), ("B3", "Wood")] {
+    mark(tab, name, right)
+  }
+
+  for _ in 0..2 { tab.press("h") }
+  expect coach(tab) == "Restore wood on B3."
+  tab.click("Pencil")
+  lay(tab, "B2", "Carpet")
+  for _ in 0..2 { tab.press("h") }
+  expect coach(tab) == "Restore metal on C2." and hints_counted(tab) == 2
+}
+
+test "a hint ends however its mark goes, and comes back with it at no cost" {
+  (tab, other) = (open_tab("/"), open_tab("/"))
+  mark(tab, "B2", "Carpet")
+  tab.click("Hint")
+  match each(0..3) {
+    0 => tab.click("Undo")
+    1 => tab.click("Erase all marks")
+    else => mark(other, "B2", "Carpet")
+  }
+
+  expect tab.count(css(".hinting")) == 0
+  tab.click("Carpet")
+  tab.click("Tell me")
+  expect coach(tab) == "Restore carpet on B2." and hints_counted(tab) == 1
+}
+
+test "a hint about the lists outlasts any marking, even of its own tile" {
+  tab = open_tab("/")
+  tab.click("Hint")
+  mark(tab, "B2", "Carpet")
+  expect coach(tab) == "Mia's list is enough to settle B2."
+  tab.click("Erase all marks")
+  tab.click("Tell me")
+  expect coach(tab).ends_with("So B2 is carpet.") and hints_counted(tab) == 1
 }

@@ -33,7 +33,7 @@ pub view Coach(play: game) {
     </p>
     <button on.click={play.ask_for_hint()}>
       <Icon name={icons.lightbulb}/>
-      if play.hint?.forced is not none and not play.is_spelled_out { "Tell me" } else { "Hint" }
+      if play.hint is some(hint) and hint.remedy is not :lift and not play.is_spelled_out { "Tell me" } else { "Hint" }
     </button>
   </div>
 }
