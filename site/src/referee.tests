@@ -1,14 +1,14 @@
 // What the page should show for a floor. It's worked out from the brief by trying every filling,
 // and uses none of the page's rules.
 import test_tabs { BrowserTab, css }
-import ./playing { flooring, of_person, selected }
+import ./playing { flooring, marks_on, of_person, selected }
 import ./preferences { Assistance }
 import ./rules/charge { Material }
 import ./rules/model { fillings }
 import ./rules/puzzle { Puzzle }
 import ./staff { who }
 
-pub data Referee { puzzle: Puzzle, floor: List<Material?> }
+pub data Referee { puzzle: Puzzle, floor: List<Material?>, marks: List<(Int, Material)> = [] }
 
 // The charge that someone brings to each tile, and then to the doorknob.
 fn charges_along(walk: [Material]) -> List<Int> {
@@ -50,6 +50,15 @@ pub fn Referee.trying(self, tile: Int, material: Material?) -> Referee {
   changed
 }
 
+// The marks that show on a tile.
+pub fn Referee.struck(self, tile: Int) -> List<Material> {
+  Material.all.filter(material => @floor[tile] is none and @marks.has((tile, material)))
+}
+
+fn Referee.initials(self, tile: Int) -> List<Text> {
+  @struck(tile).map(material => material.name.first_bytes(1).upper_ascii())
+}
+
 fn Referee.walks(self, person: Int) -> List<List<Material>> {
   fillings(@puzzle.routes[person].tiles.map(tile => @floor[tile]))
 }
@@ -85,7 +94,13 @@ fn Referee.listed(self, person: Int) -> List<Text> { @puzzle.lists[person].map(s
 fn Referee.expect_plan(self, tab: BrowserTab) {
   for tile in @unknown() {
     expect flooring(tab, @name_of(tile)) == (@floor[tile]?.name else "unknown")
+    struck = @struck(tile).map(material => material.name).join(" and ")
+    if struck.is_empty() { continue }
+    expect marks_on(tab, @name_of(tile)) == @initials(tile).join("")
+    expect tab.name_of(playing.tile(@name_of(tile))).ends_with(", unknown, {struck} struck off")
   }
+
+  expect tab.count(css(".plan .strike")) == @unknown().sum(tile => @struck(tile).size)
 
   tags = tab.texts(css(".plan .tag"))
   for person, route in @puzzle.routes {
@@ -106,12 +121,15 @@ fn Referee.expect_plan(self, tab: BrowserTab) {
 
 // The flooring under a chart is what's laid, and doesn't give the answer away.
 fn Referee.expect_strip(self, tab: BrowserTab, person: Int) {
-  var swatches = List<Text>()
+  var swatches = List<Text>(), marks = List<Text>()
   for step, tile in @puzzle.routes[person].tiles {
     material = @floor[tile]?.name else "unknown"
     swatches.push(".step:nth-of-type({step + 1}) [data-material='{material}']")
+    for struck in @struck(tile) { marks.push(".step:nth-of-type({step + 1}) .strike.{struck.name}") }
   }
 
+  expect tab.count(of_person(who(person).label, ".strike")) == marks.size
+  for mark in marks { expect tab.count(of_person(who(person).label, mark)) == 1 }
   expect tab.count(of_person(who(person).label, ":is({swatches.join(", ")})")) == swatches.size
 }
 
@@ -119,7 +137,15 @@ fn Referee.expect_strip(self, tab: BrowserTab, person: Int) {
 fn Referee.expect_chart(self, tab: BrowserTab, person: Int, help: Assistance) {
   (name, list) = (who(person).label, @puzzle.lists[person])
   var walks = @walks(person)
-  if help != :expert and not @is_broken(person) { walks.retain(walk => list_for(walk) == list) }
+  for step, tile in @puzzle.routes[person].tiles {
+    struck = @struck(tile)
+    walks.retain(walk => not struck.has(walk[step]))
+  }
+
+  follows_list = help != :expert and not @is_broken(person)
+  no_way_fits = follows_list and walks.all(walk => list_for(walk) != list)
+  if follows_list and not no_way_fits { walks.retain(walk => list_for(walk) == list) }
+  expect tab.has_text(of_person(name, "header"), "No way fits your marks") == no_way_fits
 
   var columns = List.filled(walks[0].size + 1, Set<(Int, Material)>())
   var highest = list.max() else 1
@@ -206,4 +232,5 @@ fn Referee.expect_palette(self, tab: BrowserTab, tile: Int, help: Assistance) {
 
   expect tab.texts(css(".material.ruled-out b")) == crossed_off
   expect tab.texts(css(".material small")) == captions
+  expect tab.texts(css(".material.struck b")) == @struck(tile).map(material => "{material.label}")
 }

@@ -13,6 +13,8 @@ type Step =
   | lay(pick: Int, material: Material)
   | lift(pick: Int)
   | lift_all
+  | mark(pick: Int, material: Material)
+  | erase_marks
   | undo
   | redo
   | hint
@@ -40,12 +42,26 @@ fn random_step(edit rng: Rng) -> Step {
   }
 }
 
-// What one tab has to itself. `hinted` is the floor that its last hint was about, and the tile.
+// Half of these steps are a mark's, and fall on a few tiles so that they meet.
+fn random_step_with_pencil(edit rng: Rng) -> Step {
+  match rng.below(24) {
+    0 => :erase_marks
+    1..=3 => :hint
+    4..=13 => :mark(rng.below(4), Material.all[rng.below(3)])
+    else => random_step(edit rng)
+  }
+}
+
+// The floor that a hint was about, its tile, and the material to restore if it was about a mark.
+data Hinted { floor: List<Material?>, tile: Int, struck: Material? }
+
+// What one tab has to itself.
 data Seat {
   tab: BrowserTab,
-  past: List<List<Material?>> = [],
-  future: List<List<Material?>> = [],
-  hinted: (List<Material?>, Int)? = none,
+  past: List<Referee> = [],
+  future: List<Referee> = [],
+  hinted: Hinted? = none,
+  is_pencil_on: Bool = false,
 }
 
 data Session {
@@ -60,6 +76,17 @@ data Session {
 
 fn Seat.forget_moves(edit self) { (@past, @future) = ([], []) }
 
+fn Seat.set_pencil(edit self, is_on: Bool) {
+  if @is_pencil_on != is_on { @tab.press("p") }
+  @is_pencil_on = is_on
+}
+
+fn Seat.shows_hint(self, referee: Referee) -> Bool {
+  hinted = @hinted else return false
+  hinted.floor == referee.floor
+    and (hinted.struck.map(material => referee.marks.has((hinted.tile, material))) else true)
+}
+
 fn Session.is_won(self) -> Bool {
   @referee.floor == @referee.puzzle.answer.map(material => some(material))
 }
@@ -71,18 +98,23 @@ fn Session.play(edit self, step: Step) {
     :lift(pick) => @put(unknown[pick % unknown.size], none)
     :lift_all => if not @is_won() and @referee.floor != @referee.puzzle.given {
       tab.click("Lift all your tiles")
-      @move_to(copy @referee.puzzle.given)
+      @move_to(Referee { ..@referee, floor: @referee.puzzle.given })
+    }
+    :mark(pick, material) => @mark(unknown[pick % unknown.size], material)
+    :erase_marks => if not @is_won() and not @referee.marks.is_empty() {
+      tab.click("Erase all marks")
+      @move_to(Referee { ..@referee, marks: [] })
     }
     :undo => {
       tab.press("ctrl+z")
       earlier = @here.past.pop() else return
-      @here.future.push(@referee.floor)
+      @here.future.push(@referee)
       @show(earlier)
     }
     :redo => {
       tab.press("ctrl+shift+z")
       later = @here.future.pop() else return
-      @here.past.push(@referee.floor)
+      @here.past.push(@referee)
       @show(later)
     }
     :hint => @ask_for_hint()
@@ -90,7 +122,8 @@ fn Session.play(edit self, step: Step) {
     :play_again => if @is_won() {
       tab.click("Play again")
       (@shocks, @hints, @here.hinted, @there.hinted) = (0, 0, none, none)
-      @show(copy @referee.puzzle.given)
+      @here.is_pencil_on = false
+      @show(Referee { puzzle: @referee.puzzle, floor: @referee.puzzle.given })
     }
     :choose(help) => {
       tab.click(help.label)
@@ -105,21 +138,36 @@ fn Session.play(edit self, step: Step) {
 }
 
 fn Session.put(edit self, tile: Int, material: Material?) {
+  if not @is_won() and material is not none { @here.set_pencil(false) }
   @here.tab.click(playing.tile(@referee.name_of(tile)))
   @here.tab.press(material?.name.first_bytes(1) else "backspace")
   if @is_won() or @referee.floor[tile] == material { return }
   if material is some(laid) and not @referee.shocked_by(tile, laid).is_empty() { @shocks += 1 }
-  @move_to(@referee.trying(tile, material).floor)
+  @move_to(@referee.trying(tile, material))
 }
 
-fn Session.move_to(edit self, take floor: List<Material?>) {
-  @here.past.push(@referee.floor)
+fn Session.mark(edit self, tile: Int, material: Material) {
+  if not @is_won() { @here.set_pencil(true) }
+  @here.tab.click(playing.tile(@referee.name_of(tile)))
+  @here.tab.press(material.name.first_bytes(1))
+  if @is_won() { return }
+
+  var marked = copy @referee
+  marked.marks.retain(mark => mark != (tile, material))
+  if not @referee.marks.has((tile, material)) { marked.marks.push((tile, material)) }
+  is_refused = @referee.floor[tile] is not none or marked.struck(tile).size == 3
+  expect @here.tab.count(css(".refusal")) == if is_refused { 1 } else { 0 }
+  if not is_refused { @move_to(marked) }
+}
+
+fn Session.move_to(edit self, take next: Referee) {
+  @here.past.push(@referee)
   @here.future.clear()
-  @show(floor)
+  @show(next)
 }
 
-fn Session.show(edit self, take floor: List<Material?>) {
-  @referee.floor = floor
+fn Session.show(edit self, take next: Referee) {
+  @referee = next
   @there.forget_moves()
   if @is_won() {
     @here.forget_moves()
@@ -135,18 +183,34 @@ fn named_by_coach(tab: BrowserTab) -> List<Int> {
 // Asks twice, and checks that the reasons are true and leave only the answer.
 fn Session.ask_for_hint(edit self) {
   (tab, referee) = (@here.tab, @referee)
+  looked_at = referee.selected_in(tab)
   tab.press("h")
   if @is_won() { return }
-  nudged = named_by_coach(tab)
+  (nudge, nudged) = (playing.coach(tab), named_by_coach(tab))
   tab.press("h")
   expect named_by_coach(tab) == nudged
   tile = referee.selected_in(tab)
-  if @here.hinted != some((referee.floor, tile)) { @hints += 1 }
-  @here.hinted = (referee.floor, tile)
 
   (said, name, answer) =
     (tab.texts(css(".coach p"))[0], referee.name_of(tile), referee.puzzle.answer)
   mistakes = referee.unknown().filter(at => (referee.floor[at] else answer[at]) != answer[at])
+  wrongly_marked = referee.unknown().filter(at => referee.struck(at).has(answer[at]))
+  if not @here.shows_hint(referee) {
+    @hints += 1
+    @here.hinted = Hinted { floor: referee.floor, tile, struck: none }
+    if mistakes.is_empty() and not wrongly_marked.is_empty() {
+      expect tile == if wrongly_marked.has(looked_at) { looked_at } else { wrongly_marked[0] }
+      expect Material.all.all(material => not nudge.contains(material.name))
+      @here.hinted = Hinted { floor: referee.floor, tile, struck: answer[tile] }
+    }
+  }
+
+  expect @here.hinted?.tile == tile
+  if @here.hinted?.struck is some(material) {
+    expect said == "Restore {material.name} on {name}."
+    return
+  }
+
   if not mistakes.is_empty() {
     expect mistakes.has(tile) and said.ends_with("with {name} as it is. Lift it.")
     return
@@ -171,10 +235,13 @@ fn Session.expect_shown(self, seat: Seat) {
   @referee.expect_shown(seat.tab, @help)
   expect seat.tab.is_disabled("Undo") == seat.past.is_empty()
   expect seat.tab.is_disabled("Redo") == seat.future.is_empty()
+  expect playing.is_pencil_on(seat.tab) == seat.is_pencil_on
+  expect seat.tab.is_disabled("Erase all marks") == (@is_won() or @referee.marks.is_empty())
 
   // A complaint names everyone whose list is broken, unless a hint has taken its place.
   broken = @referee.puzzle.people().filter(person => @referee.is_broken(person))
-  is_hinted = seat.hinted is some((floor, _)) and floor == @referee.floor
+  is_hinted = seat.shows_hint(@referee)
+  expect seat.tab.count(css(".hinting")) == if is_hinted { 1 } else { 0 }
   if not broken.is_empty() and not is_hinted { expect named_by_coach(seat.tab) == broken }
 
   (shocks, hints) = (@shocks.with_noun("shock", "shocks"), @hints.with_noun("hint", "hints"))
@@ -219,6 +286,24 @@ test "random games on the first four floors agree with the plain account" with t
   var rng = random.new(seed), steps = List<Step>()
   for _ in 0..24 { steps.push(random_step(edit rng)) }
   expect_agreement(1 + seed % 4, steps)
+}
+
+test "random games with the pencil agree with the plain account" with test_tabs {
+  set_time_limit(2m)
+  seed = each(0..8)
+  var rng = random.new(seed), steps = List<Step>()
+  for _ in 0..28 { steps.push(random_step_with_pencil(edit rng)) }
+  expect_agreement(1 + seed % 3, steps)
+}
+
+test "a game with every kind of step that involves a mark agrees with the plain account"
+    with test_tabs {
+  set_time_limit(2m)
+  expect_agreement(1, [
+    :mark(0, :carpet), :mark(0, :wood), :mark(0, :metal), :mark(2, :wood), :hint, :undo, :hint,
+    :redo, :choose(:guided), :lay(0, :wood), :mark(0, :wood), :hint, :lift_all, :switch_tabs, :hint,
+    :lay(2, :wood), :erase_marks, :hint, :undo, :reload, :finish, :mark(1, :metal), :play_again,
+  ])
 }
 
 test "three games in a row, with every kind of step, agree with the plain account" with test_tabs {

@@ -38,7 +38,9 @@ pub view Statement(play: game, person: Int) {
           :impossible => "Impossible"
         }
       </span>
-      <span class="no-way" role="status">if @charting.no_way_fits { "No way fits your marks" }</span>
+      <span class="no-way" role="status">
+        if @charting.no_way_fits { "No way fits your marks" }
+      </span>
       <WalkButton play={play} person={person}/>
     </header>
     <Chart play={play} person={person} steps={@charting.columns}/>
@@ -121,7 +123,9 @@ view Step(play: game, person: Int, step: Int, layout: Plot) {
     />
     <g transform="scale(0.38)"><Flooring material={material}/></g>
     if play.puzzle.is_unknown(tile) {
-      <text y={if struck.is_empty() { 0 } else { -10 }}>{play.puzzle.grid.name_of(tile)}</text>
+      <text y={if struck.is_empty() { 0 } else { -10 }}>
+        {play.puzzle.grid.name_of(tile)}
+      </text>
     }
     for at, crossed in struck key crossed {
       <g transform="translate({20 * at - 10 * (struck.size - 1)} 11) scale(0.5)">

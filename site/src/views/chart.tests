@@ -1,8 +1,10 @@
+import json
 import test_tabs { css, open_tab }
 import ../playing { charges, lay, of_person, selected }
 import ../preferences { Assistance }
 import ../referee { Referee }
 import ../rules/building { puzzle_on }
+import ../rules/marks { Mark }
 
 with test_tabs
 
@@ -63,11 +65,9 @@ fn expect_drawn(number: Int, referee: Referee, tiles: [Int]) {
   tab = open_tab("/")
   laid =
     referee.floor.map(tile => if tile is some(material) { "\"{material.name}\"" } else { "null" })
-  tab.store(
-    :unsent,
-    "floors",
-    `{"attempts":[{"number":` + "{number},\"laid\":[{laid.join(",")}]}]}",
-  )
+  struck = referee.marks.map(((tile, material)) => json.encode(Mark { tile, material }))
+  game = "{number},\"laid\":[{laid.join(",")}],\"marks\":\{\"struck\":[{struck.join(",")}]}"
+  tab.store(:unsent, "floors", `{"attempts":[{"number":` + game + "}]}")
   tab.visit("/")
   for tile in tiles {
     tab.click(playing.tile(referee.name_of(tile)))
@@ -99,4 +99,36 @@ test "the largest floor, half laid, has the lists, charts and crosses that the b
     route => route.tiles.first_where(tile => penthouse.is_unknown(tile))
   )
   expect_drawn(12, referee, tiles)
+}
+
+test "every way to mark Mia's two gaps has the charts and crosses that the ticket gives it" {
+  lobby = puzzle_on(1)
+  strikes: List<List<Material>> = [
+    [],
+    [:carpet],
+    [:wood],
+    [:metal],
+    [:carpet, :wood],
+    [:carpet, :metal],
+    [:wood, :metal],
+  ]
+  var referee = Referee { puzzle: lobby, floor: lobby.given }
+  for tile in [5, 6] {
+    for material in strikes[each(0..7)] { referee.marks.push((tile, material)) }
+  }
+
+  expect_drawn(1, referee, [5])
+}
+
+test "the largest floor, with marks that are right, wrong and hidden, has the right charts" {
+  set_time_limit(2m)
+  penthouse = puzzle_on(12)
+  var referee = Referee { puzzle: penthouse, floor: penthouse.given }
+  for at, tile in referee.unknown() {
+    if at % 3 == 0 { referee.floor[tile] = penthouse.answer[tile] }
+    wrong = Material.all.filter(material => material != penthouse.answer[tile])
+    referee.marks.push((tile, if at % 7 == 0 { penthouse.answer[tile] } else { wrong[at % 2] }))
+  }
+
+  expect_drawn(12, referee, [0, 10, 20, 30].map(at => referee.unknown()[at]))
 }
