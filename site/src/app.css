@@ -12,6 +12,7 @@ main {
   gap: 0.5rem 1.5rem;
 }
 
+.screenful { display: contents; }
 .room { grid-area: room; align-self: center; }
 .room :global(.plan) { max-height: max(100dvh - 8rem, 22rem); }
 
@@ -24,7 +25,19 @@ main {
 }
 
 @media (width < 56rem) {
-  .office { padding: 0.5rem 0.6rem 7.5rem; }
-  main { grid-template: "room" "desk" "tools" / minmax(0, 1fr); }
+  .office { padding: 0.5rem 0.6rem; }
+  .office:has(:global(.victory)) { padding-bottom: 7.5rem; }
+  main, .screenful { display: flex; flex-direction: column; gap: 0.5rem; }
+  .desk { display: contents; }
+  .room { align-self: stretch; }
   .room :global(.plan) { max-height: max(50dvh, 22rem); }
+}
+
+/* On a phone, the plan gets the height that the masthead, the charts and the buttons leave. */
+@media (width < 32rem) {
+  .office { padding: 0.15rem 0.25rem 0.5rem; }
+  .screenful { gap: 0.2rem; min-height: calc(100dvh - 2.5rem); }
+  .screenful:has(:global(.victory)) { padding-bottom: 3.4rem; }
+  .room { position: relative; flex: 1 0 18rem; }
+  .room :global(.plan) { position: absolute; height: 100%; max-height: none; }
 }

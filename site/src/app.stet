@@ -34,11 +34,13 @@ view Office(number: FloorNumber) {
   <div class="office" on.keydown={press(event)}>
     <Masthead number={number}/>
     <main>
-      <div class="room"><Plan play={@play}/></div>
-      <div class="desk">
-        if @play.is_solved { <Victory play={@play}/> } else { <Coach play={@play}/> }
-        for person in @play.focus.people { <Statement play={@play} person={person}/> }
-        <Palette play={@play}/>
+      <div class="screenful">
+        <div class="room"><Plan play={@play}/></div>
+        <div class="desk">
+          if @play.is_solved { <Victory play={@play}/> } else { <Coach play={@play}/> }
+          for person in @play.focus.people { <Statement play={@play} person={person}/> }
+          <Palette play={@play}/>
+        </div>
       </div>
       <Tools play={@play}/>
     </main>

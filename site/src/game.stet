@@ -83,7 +83,7 @@ pub helper game(floor_number: FloorNumber) {
   fn mark(material: Material) {
     var changed = copy @work
     @refusal = changed.marks.toggle(@board.floor, @focus.tile, material)
-    make_move(changed)
+    if @refusal is none { make_move(changed) } else { reveal_advice() }
   }
 
   fn lay(material: Material) {
@@ -123,7 +123,11 @@ pub helper game(floor_number: FloorNumber) {
 
     @last_hint = (@position, found)
     select(found.tile)
+    reveal_advice()
   }
+
+  // A short window may have been scrolled away from it.
+  fn reveal_advice() { Window.scroll_into_view("coach") }
 
   pub fn play_again() {
     var next = copy @attempt

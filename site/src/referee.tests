@@ -125,7 +125,9 @@ fn Referee.expect_strip(self, tab: BrowserTab, person: Int) {
   for step, tile in @puzzle.routes[person].tiles {
     material = @floor[tile]?.name else "unknown"
     swatches.push(".step:nth-of-type({step + 1}) [data-material='{material}']")
-    for struck in @struck(tile) { marks.push(".step:nth-of-type({step + 1}) .strike.{struck.name}") }
+    for struck in @struck(tile) {
+      marks.push(".step:nth-of-type({step + 1}) .strike.{struck.name}")
+    }
   }
 
   expect tab.count(of_person(who(person).label, ".strike")) == marks.size

@@ -41,11 +41,12 @@ pub fn hint_for(board: Board, marks: Marks, selected: Int) -> Hint? {
   spec has_wrong_mark = any tile in 0..board.floor.size { is_marked_wrong(board, marks, tile) }
   claim (result is some(hint) and hint.remedy is :restore(_)) == (is_right and has_wrong_mark)
   claim if result is some(hint) and hint.remedy is :restore(_) {
-    is_marked_wrong(board, marks, hint.tile) and if is_marked_wrong(board, marks, selected) {
-      hint.tile == selected
-    } else {
-      every earlier in 0..hint.tile { not is_marked_wrong(board, marks, earlier) }
-    }
+    is_marked_wrong(board, marks, hint.tile)
+      and if is_marked_wrong(board, marks, selected) {
+        hint.tile == selected
+      } else {
+        every earlier in 0..hint.tile { not is_marked_wrong(board, marks, earlier) }
+      }
   }
 
   // Otherwise it's a gap that the lists settle, and not just one whose answer the page knows.

@@ -42,7 +42,11 @@ pub fn Marks.choices_on(self, floor: [Material?], tile: Int) -> Choices {
   require 0 <= tile < floor.size
 
   if floor[tile] is not none { return Choices(floor[tile]) }
-  Choices { carpet: not @has(tile, :carpet), wood: not @has(tile, :wood), metal: not @has(tile, :metal) }
+  Choices {
+    carpet: not @has(tile, :carpet),
+    wood: not @has(tile, :wood),
+    metal: not @has(tile, :metal),
+  }
 }
 
 pub type Refusal = tile_is_laid | last_material(Material)

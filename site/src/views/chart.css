@@ -56,8 +56,14 @@ text { text-anchor: middle; dominant-baseline: central; }
 .charges circle { fill: currentColor; stroke: var(--card); stroke-width: 1.5; }
 
 @media (width < 32rem) {
-  header { column-gap: 0.3rem; font-size: 0.8rem; }
-  h2 { font-size: 1rem; }
+  .statement { padding: 0 0.2rem 0.1rem; border-radius: 10px; }
+  header { column-gap: 0.25rem; margin: 0; padding-inline-start: 0.3rem; font-size: 0.75rem; line-height: 1.3; }
+  header button { height: 1.5rem; min-height: 0; padding-block: 0; }
+  h2 { font-size: 0.95rem; }
+  .sparks { gap: 0.1rem; }
+  .sparks li { gap: 0; padding-inline: 0.15rem 0.3rem; }
+  .step text, .spark text { font-size: 19px; }
+  .axis text { font-size: 16px; }
   .standing, .no-way { font-size: 0.75rem; }
 }
 

@@ -7,7 +7,12 @@ import ../preferences
 pub view Coach(play: game) {
   live complaint = advice.complaint(play.board)
 
-  <div class="coach" class.hinting={play.hint is not none} class.shocked={@complaint is not none}>
+  <div
+    id="coach"
+    class="coach"
+    class.hinting={play.hint is not none}
+    class.shocked={@complaint is not none}
+  >
     <p role="status">
       if play.hint is some(hint) {
         if play.is_spelled_out {
@@ -33,7 +38,11 @@ pub view Coach(play: game) {
     </p>
     <button on.click={play.ask_for_hint()}>
       <Icon name={icons.lightbulb}/>
-      if play.hint is some(hint) and hint.remedy is not :lift and not play.is_spelled_out { "Tell me" } else { "Hint" }
+      if play.hint is some(hint) and hint.remedy is not :lift and not play.is_spelled_out {
+        "Tell me"
+      } else {
+        "Hint"
+      }
     </button>
   </div>
 }

@@ -8,3 +8,10 @@ h1 :global(svg) { color: var(--spark); fill: var(--spark); filter: drop-shadow(0
   h1 { flex-basis: 100%; font-size: 1.2rem; }
   .floor { margin-inline-end: auto; }
 }
+
+@media (width < 32rem) {
+  header { gap: 0 0.1rem; margin-bottom: 0.1rem; }
+  h1 { flex: 1 1 0; gap: 0.1rem; font-size: 0.72rem; line-height: 1.1; }
+  button { min-height: 2.1rem; height: 2.1rem; padding-inline: 0.4rem; font-size: 0.8rem; }
+  .icon { width: 2.1rem; min-width: 0; }
+}

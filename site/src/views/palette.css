@@ -62,14 +62,25 @@ small { display: block; font-size: 0.72rem; font-weight: 400; color: var(--faint
   .material small { font-size: 0.62rem; }
 }
 
-/* On a phone the materials stay under the thumb, while the plan and the charts scroll. */
+/* On a phone the materials stay under the thumb, even if the plan and the charts scroll. */
 @media (width < 56rem) {
-  .materials { position: fixed; z-index: 2; inset: auto 0 0; border-radius: 14px 14px 0 0; }
+  .materials { z-index: 2; }
   .material :global(.swatch) { width: 1.7rem; height: 1.7rem; }
 }
 
 @media (width < 32rem) {
-  .materials { gap: 0.3rem; padding: 0.4rem; }
+  .materials { grid-template-columns: 1.9rem repeat(3, 1fr) auto auto; gap: 0.2rem; padding: 0.2rem; border-radius: 10px; }
+  .icon { width: 2rem; min-width: 0; padding: 0; }
+  h2 { font-size: 1.1rem; }
+  .pencil { padding: 0 0.25rem; }
+
+  /* The caption goes under the swatch and the name, and has room for two lines. */
+  .material { display: grid; grid-template: auto 1.25rem / auto auto; gap: 0 0.2rem; justify-content: center; padding: 0.1rem 0; font-size: 0.8rem; }
+  .material > span { display: contents; }
+  .material :global(.swatch) { justify-self: end; width: 1.3rem; height: 1.3rem; border-radius: 4px; }
+  .material b { justify-self: start; }
+  .material small { grid-column: span 2; line-height: 1; }
+
   .segmented { margin-inline-end: auto; }
   .tally { flex-basis: 100%; order: 1; }
 }

@@ -18,7 +18,12 @@ pub view Palette(play: game) {
     role="group"
     aria-label={if play.is_pencil_on { "Marks for {name}" } else { "Flooring for {name}" }}
   >
-    <h2><small>if play.is_pencil_on { "Mark " } else { "Tile " }</small>{name}</h2>
+    <h2>
+      <small>
+        if play.is_pencil_on { "Mark " } else { "Tile " }
+      </small>
+      {name}
+    </h2>
     for material in Material.all { <MaterialButton play={play} material={material}/> }
     <button
       class="plain pencil"
@@ -52,7 +57,13 @@ view MaterialButton(play: game, material: Material) {
     class.ruled-out={is_crossed_off}
     class.struck={is_struck}
     aria-label={material.label}
-    aria-describedby={if is_struck { "struck-{material.name} about-{material.name}" } else { "about-{material.name}" }}
+    aria-describedby={
+      if is_struck {
+        "struck-{material.name} about-{material.name}"
+      } else {
+        "about-{material.name}"
+      }
+    }
     aria-pressed={play.board.floor[play.focus.tile] == some(material)}
     disabled={play.is_solved}
     on.click={play.choose(material)}

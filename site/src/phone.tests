@@ -1,0 +1,72 @@
+import test_tabs { BrowserTab, css, open_blank_tab }
+import ./playing { mark }
+import ./rules/building { puzzle_on }
+import ./rules/puzzle { gaps }
+
+with test_tabs
+
+fn open_penthouse(width: Int, height: Int, has_touch: Bool = true) -> BrowserTab {
+  tab = open_blank_tab()
+  if has_touch { tab.add_touch_screen() }
+  tab.resize(width, height)
+  tab.visit("/?floor=12")
+  tab
+}
+
+// The parts come one below another, inside a window of 390 by 780 that hasn't been scrolled.
+fn expect_all_in_view(tab: BrowserTab) {
+  expect tab.bounding_box(css("h1")).y >= 0.0
+  parts = tab.bounding_boxes(css(".plan, .coach, .statement, .materials"))
+  expect parts.size == 5
+  var top = 0.0
+  for box in parts {
+    expect box.y >= top and box.x >= 0.0 and box.x + box.width <= 390.0
+    top = box.y + box.height
+  }
+
+  expect top <= 780.0 and not tab.overflows_horizontally(css(".materials"))
+}
+
+test "a phone shows the plan, both charts, the materials and Pencil at every gap of floor 12" {
+  set_time_limit(2m)
+  tab = open_penthouse(390, 780, has_touch: each(true, false))
+
+  // Guided has the longest captions, and each gap gets a hint and a refusal together.
+  for key in ["p", "h", "h"] { tab.press(key) }
+  tab.click("Guided")
+  tab.scroll_by(css("html"), 0.0, -780.0)
+  for _ in gaps(puzzle_on(12).given) {
+    for key in ["right", "c", "w", "m"] { tab.press(key) }
+    expect tab.count(css(".hinting .refusal")) == 1
+    expect_all_in_view(tab)
+  }
+
+  expect tab.count(css(".no-way", text: "No way fits your marks")) == 2
+}
+
+test "a phone's names and marks are large enough to read" {
+  tab = open_penthouse(390, 780)
+  for material in ["Carpet", "Wood"] { mark(tab, "B4", material) }
+  expect_all_in_view(tab)
+
+  // A line of text that's 12 pixels high has letters of about 11.
+  names = tab.bounding_boxes(css(".plan .tile > text, .step > text"))
+  expect names.size > 31 and names.all(box => box.height >= 12.0)
+  marks = tab.bounding_boxes(css(".strike rect"))
+  expect marks.size == 8 and marks.all(box => box.height >= 11.0)
+}
+
+test "a hint or a refusal comes into view, however short the window and wherever it's scrolled" {
+  (width, height) = each((390, 780), (340, 520), (780, 360), (900, 420))
+  tab = open_penthouse(width, height)
+  for key in ["c", "p"] { tab.press(key) }
+  for key in ["w", "h"] {
+    for distance in [-2000.0, 2000.0] {
+      tab.scroll_by(css("html"), 0.0, distance)
+      tab.press(key)
+      words = tab.bounding_box(if key == "h" { css(".hinting p") } else { css(".refusal") })
+      expect words.y >= 0.0 and words.y + words.height <= F64(height)
+      expect not words.overlaps(tab.bounding_box(css(".materials")))
+    }
+  }
+}
