@@ -42,3 +42,10 @@ test "the instructions show a true example, and keys do nothing behind them" {
   tab.press("escape")
   expect flooring(tab, "B2") == "unknown" and tab.count(css("dialog")) == 0
 }
+
+test "the instructions explain the pencil and its key, and say that the doorknob may give no spark" {
+  tab = open_tab("/")
+  tab.click("How to play")
+  expect tab.has_text(css("dialog"), "turn on the Pencil (key P)")
+  expect tab.has_text(css("dialog"), "The doorknob's spark may be zero.")
+}

@@ -28,8 +28,16 @@ pub view Instructions(on.close) {
     </p>
     <Example/>
     <p>
+      "The doorknob's spark may be zero. Then it isn't listed, and the list's last spark came from metal."
+    </p>
+    <p>
       "A chart shows every charge that someone could have after each step. "
       "Carpet climbs, wood stays level and metal drops. A solid line is certain, and a dashed one is only possible."
+    </p>
+    <p>
+      "To note what a gap can't be, turn on the "<b>"Pencil"</b>" (key P) and choose that material. "
+      "Choose it again to restore it. The charts leave out whatever you've struck off, so what one route rules out narrows the other. "
+      "Marks cost nothing and aren't checked, and you can still lay a struck material."
     </p>
     <p>
       "Each floor has one answer, and you never need to guess. A tile that breaks someone's list is a "
