@@ -34,7 +34,7 @@ pub spec fn shows(moves: [Move], walk: [Material], at: Int) -> Bool {
 }
 
 // A chart calls a move certain if it's alone in its column, so none may be there twice.
-spec fn has_no_repeats(moves: [Move]) -> Bool {
+pub spec fn has_no_repeats(moves: [Move]) -> Bool {
   every later in 0..moves.size {
     every earlier in 0..later { moves[earlier] != moves[later] }
   }

@@ -35,7 +35,9 @@ pub view Instructions(on.close) {
       "Carpet climbs, wood stays level and metal drops. A solid line is certain, and a dashed one is only possible."
     </p>
     <p>
-      "To note what a gap can't be, turn on the "<b>"Pencil"</b>" (key P) and choose that material. "
+      "To note what a gap can't be, turn on the "
+      <b>"Pencil"</b>
+      " (key P) and choose that material. "
       "Choose it again to restore it. The charts leave out whatever you've struck off, so what one route rules out narrows the other. "
       "Marks cost nothing and aren't checked, and you can still lay a struck material."
     </p>
