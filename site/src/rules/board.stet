@@ -87,6 +87,8 @@ pub fn Board.objectors(self, tile: Int, material: Material) -> List<Int> {
   claim every person in 0..@puzzle.routes.size {
     result.has(person)
       == (is_possible(@puzzle, bare, person) and not is_possible(@puzzle, tried, person))
+  } by {
+    deduction.stays_possible(@puzzle, bare, tried, person)
   }
 
   // No list is broken unnoticed, even one that was explained.

@@ -94,6 +94,8 @@ pub fn candidates(puzzle: Puzzle, floor: [Material?], tile: Int) -> List<Materia
   // A material that a solution needs is never eliminated.
   claim every full: List<Material> {
     if solves(full, puzzle, floor) { result.has(full[tile]) }
+  } by {
+    solution_is_not_ruled_out(puzzle, floor, full, tile)
   }
 
   people = puzzle.people_on(tile)

@@ -53,3 +53,21 @@ proof fn stays_forced(puzzle: Puzzle, floor: [Material?], later: [Material?], ti
     stays_ruled_out(puzzle, floor, later, tile, material)
   }
 }
+
+proof fn solution_is_not_ruled_out(
+  puzzle: Puzzle,
+  floor: [Material?],
+  full: [Material],
+  tile: Int,
+) {
+  require floor.size == puzzle.given.size and 0 <= tile < floor.size
+  claim if solves(full, puzzle, floor) { not is_ruled_out(puzzle, floor, tile, full[tile]) }
+
+  if not solves(full, puzzle, floor) { return }
+  tried = trying(floor, tile, full[tile])
+  prove every person in 0..puzzle.routes.size { is_possible(puzzle, tried, person) } by {
+    route = puzzle.routes[person]
+    strip = unmarked(route.tiles.map(at => tried[at]))
+    completion.no_ending_is_missed(Progress {}, route.across(full), strip, puzzle.lists[person])
+  }
+}
