@@ -11,6 +11,7 @@ floor 999. Each has an address, such as `?floor=7`, and your progress is kept in
 
 - **Guided** crosses off the materials that a list rules out. **Classic** charts only the charges
   that fit each list. **Expert** charts all that the flooring allows, as does any broken route.
+  Your pencil marks narrow every chart further.
 - **Hint** points to a tile, and a second press says whose list rules out what. If you've laid a
   wrong tile, it points to that first, which it finds by comparing with the one answer. The second
   press is free, but a hint belongs to its tab, so after a reload the same one counts again.
@@ -47,7 +48,8 @@ It's written in Stet, whose pages are experimental. It has only been tried in Ch
   tiles" keeps them, and Play again clears them. They're saved and shared between tabs, as tiles are,
   and a floor with only marks is "Begun". A solved floor's marks can't be changed.
 - On a phone of 390 by 780, the plan, both charts, the materials and Pencil show together, even on
-  floor 12. A hint or a refusal is in view when it appears.
+  floor 12. Undo and the levels of help are a short scroll below. A hint or a refusal is in view when
+  it appears, at any size, and a refusal is shown beside a hint and not in its place.
 
 ## Other rules and limits
 
@@ -74,9 +76,16 @@ charge.stet for a walk's list, and `charge_at` in outlook.stet for its charge at
   relies on no route crossing a tile twice, which is checked whenever one is made.
 - Every floor, including the lobby, has exactly one solution and needs no guessing. Whichever right
   tiles you've laid, the lists settle another.
-- The steps worked out for a Guided or Classic chart are exactly those of the ways to complete the
-  list, and for an Expert chart, those of the ways to fill the gaps. That includes the doorknob,
-  and no step comes twice.
+- The steps worked out for a chart are exactly those of the ways to fill its gaps with no struck
+  material. In Guided and Classic they're just the ways that also give the list, if there are any.
+  That includes the doorknob, and no step comes twice.
+- A chart finds that no way fits the marks just when it follows a list that could be completed, but
+  not without a struck material. If your tiles and marks are all right, it never finds that, and it
+  has every step of the true walk.
+- Marking strikes or restores that one material, and is refused just on a laid tile or for a gap's last
+  material. No tile ever has all three struck. Starting over leaves no marks.
+- Marks can't rule a material out, raise an objection or win a floor, since the claims here decide
+  each of those from the puzzle and the tiles alone. The code that does so is never given the marks.
 - Someone objects to a material just when their list could be completed with that tile lifted, but
   not with the material on it. So no tile breaks a list without an objection, and nobody objects
   while all your tiles are right.
@@ -84,8 +93,10 @@ charge.stet for a walk's list, and `charge_at` in outlook.stet for its charge at
   recorded as flawless just when both are zero, and nothing that's recorded lowers your best result.
 - A save replaces the newest stored game just when that's the one the player saw. It changes no
   other floor's game, and lowers no best result. Reading and writing the stored text is only tested.
-- A hint picks a wrong tile if there is one. Otherwise it picks a gap that the lists settle, with the
-  right material, and prefers the selected tile. There's always a hint while a gap is left.
+- A hint picks a wrong tile if there is one. Next it picks a gap whose right material is struck, the
+  selected one or else the first, and the material to restore is that right one. Otherwise it picks a
+  gap that the lists settle, with the right material, and prefers the selected tile. There's always a
+  hint while a gap is left.
 - A walk has the right charge and spark at each step, and ends before the first gap or at the door.
 - No move and no saved game can change a given tile, and laying a tile changes no other.
 
@@ -96,7 +107,8 @@ charge.stet for a walk's list, and `charge_at` in outlook.stet for its charge at
 - The maker gives a tile away wherever deduction gets stuck. That it leaves any to solve is only tested.
 - Of game.stet, it's only proved that what it saves is for the same floor, with no worse a best result.
   None covers what a view draws. So it's only tested that an objection becomes a shock and a cross,
-  that a hint is counted, and that each level of help gets the right chart.
+  that a mark doesn't, that a hint is counted, worded and ended, and that each level of help gets the
+  right chart.
 
 **Only tested**
 
@@ -105,19 +117,23 @@ charge.stet for a walk's list, and `charge_at` in outlook.stet for its charge at
   tile, and never run along each other.
 - The lists, the charts' lines, dots and sparks, and the crosses are read back from the page, and
   compared with trying every filling (referee.tests). That's done for all 64 states of the lobby and
-  one of the largest floor, at each level of help. The plan's tiles and routes are read back on three
-  floors, and each material's color on one.
-- Twenty-two games are played in two tabs, which take turns, beside a plain account of them
-  (session.tests). That checks the counts, Undo, the hints' reasons, the best result and reloading.
-- The keys, the lift, the animation and the saves have example tests. Sound is run, but nothing checks
-  how it sounds.
+  one of the largest floor, at each level of help. So are the marks and their charts, for all 49 ways
+  to mark one route of the lobby, and one way to mark the largest floor. The plan's tiles and routes
+  are read back on three floors, and each material's color on one.
+- Thirty-one games are played in two tabs, which take turns, beside a plain account of them
+  (session.tests), and nine use the pencil. That checks the counts, Undo, the marks, the hints' reasons,
+  the best result and reloading.
+- The phone's layout is measured in Chromium, with each gap of floor 12 selected (phone.tests).
+- The keys, the pencil, the lift, the animation and the saves have example tests. Sound is run, but
+  nothing checks how it sounds.
 - A game outlasts a crash of the browser. Only slow/crash.py tries that, so run it after a change to
   saves.stet.
 
 Games that earlier releases saved are read from their old place, and copied by the first move. From
 then on the two copies are apart, so a rollback shows the games as they were before that move. If a
 save isn't a list of games at all, the page goes back to the old copy, or starts afresh. Damaged text
-is kept, under `floors.unread` or `floors.replaced`.
+is kept, under `floors.unread` or `floors.replaced`. A release from before the pencil can read today's
+saves, but drops every floor's marks at its first move.
 
 A floor's number is its seed, so a change to building.stet, maker.stet, wander.stet or the solver can
 change the puzzles under people's saved games. A test compares every floor's room, routes, lists, given
@@ -128,7 +144,7 @@ run slow/every-floor.sh too.
 
 The page uses the starter's look, icons, dialog, tooltips, shortcuts and extra/undo. It leaves these:
 
-- **toasts,** since advice has to stay on the screen while the player acts on it.
+- **toasts,** since advice or a refusal has to stay on the screen while the player acts on it.
 - **tabs,** since the levels of help are a setting, and both routes' charts are needed at once.
 - **avatar,** since a person is drawn inside the SVG, in their route's color.
 - **extra/zoomable** and **extra/panes,** since the whole plan fits the window, and its clicks and
