@@ -45,13 +45,10 @@ pub fn step_all(states: [Progress], tile: Choices, list: [Int]) -> List<Progress
   }
 
   var reached = List<Progress>()
-  for state in states {
-    for material in Material.all {
-      if tile.allows(material)
-          and state.after(material, list) is some(next)
-          and not reached.has(next) {
-        reached.push(next)
-      }
+  for material in Material.all {
+    if not tile.allows(material) { continue }
+    for state in states {
+      if state.after(material, list) is some(next) and not reached.has(next) { reached.push(next) }
     }
   }
 

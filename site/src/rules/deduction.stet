@@ -58,7 +58,7 @@ pub fn rules_out(
     }
   }
 
-  strip = puzzle.routes[person].across(with_tile(floor, tile, material))
+  strip = puzzle.routes[person].tiles.map(at => if at == tile { some(material) } else { floor[at] })
   not can_complete(strip, puzzle.lists[person])
 }
 
