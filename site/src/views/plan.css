@@ -53,8 +53,10 @@ text { text-anchor: middle; dominant-baseline: central; font-weight: 700; }
 
 /* The plan is small on a phone, so a name fills its corner of the tile. */
 @media (width < 32rem) {
-  .tile text { fill: var(--paper); font-size: 33px; letter-spacing: -1.5px; }
-  .sticker { x: -48px; y: -47px; width: 43px; height: 31px; }
+  .tile text { fill: var(--paper); font-size: 33px; letter-spacing: -1.5px; translate: -1px -3px; }
+  .shown .casing { stroke-width: 9; }
+  .shown .line { stroke-width: 6; }
+  .sticker { x: -49px; y: -49px; width: 43px; height: 31px; }
   .unknown + .seam { stroke: #6b7bb5; stroke-width: 3; }
   .cursor { x: -52px; y: -52px; width: 104px; height: 104px; }
   .tag text { font-size: 25px; }
