@@ -29,6 +29,12 @@ It's written in Stet, whose pages are experimental. It has only been tried in Ch
     slow/crash.py          # kills a real browser, and checks that a win was kept
     stet release           # writes the site to site/dist
 
+## Open question
+
+**What should a wrong Ink in cost?** Its ticket doesn't mention shocks. As built, the rule above holds
+for each tile: a press costs the shocks that laying the same tiles by hand would, in reading order. So
+it can cost several, and is no cheaper a way to try a guess. The other choice is at most one for a press.
+
 ## Pencil marks
 
 - While **Pencil** (key P) is on, the material buttons and keys strike a material off the selected
@@ -50,6 +56,17 @@ It's written in Stet, whose pages are experimental. It has only been tried in Ch
 - On a phone of 390 by 780, the plan, both charts, the materials and Pencil show together, even on
   floor 12. Undo and the levels of help are a short scroll below. A hint or a refusal is in view when
   it appears, at any size, and a refusal is shown beside a hint and not in its place.
+
+## Ink in
+
+- **Ink in** (key I) lays every gap that has two materials struck, each with the one that's left. Only
+  your marks count, and not Guided's crosses or a chart. It changes no other tile, and no mark.
+- Its name says how many tiles it would lay. With none, or on a solved floor, it's disabled and the key
+  does nothing.
+- It works at every level of help, with Pencil on or off, and changes neither Pencil nor the selected
+  tile. It isn't a hint. Unless it solves the floor, one Undo puts back every tile.
+- The tiles are like any others that you lay. Each one that breaks a list is a shock, judged with
+  those before it in reading order already laid. Undo doesn't take the shocks back, and Redo adds none.
 
 ## Other rules and limits
 
