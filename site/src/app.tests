@@ -99,3 +99,14 @@ test "whichever key is pressed first, a floor is new just if nothing was saved f
   tab.click("Floor 1: Lobby")
   expect tab.texts(css(".stop small"))[0] == if saved_text(tab) is none { "New" } else { "Begun" }
 }
+
+test "the three material buttons are the same height, however their captions wrap" {
+  tab = open_tab("/?floor=12")
+  tab.click(each("Classic", "Guided"))
+  for (width, height) in [(1280, 800), (1440, 900), (900, 600), (390, 780)] {
+    tab.resize(width, height)
+    buttons = tab.bounding_boxes(css(".material"))
+    expect buttons.size == 3
+    expect buttons.all(box => box.y == buttons[0].y and box.height == buttons[0].height)
+  }
+}

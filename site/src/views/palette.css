@@ -19,6 +19,7 @@ small { display: block; font-size: 0.72rem; font-weight: 400; color: var(--faint
   display: flex;
   gap: 0.5rem;
   align-items: center;
+  align-self: stretch;
   justify-content: start;
   padding: 0.35rem;
   border: 2px solid var(--border);
