@@ -1,5 +1,5 @@
 // A puzzle that someone is part of the way through.
-import ./charge { Material, fills, sparks_from, sparks_of }
+import ./charge { Material, builds_on, fills, sparks_from, sparks_of }
 import ./completion { can_complete }
 import ./deduction { is_possible, with_tile }
 import ./puzzle { Puzzle }
@@ -107,6 +107,61 @@ pub fn Board.objectors(self, tile: Int, material: Material) -> List<Int> {
   prove identical(lifted.floor, bare)
   @puzzle.people_on(tile)
     .filter(person => lifted.standing(person) == :open and @rules_out(person, tile, material))
+}
+
+// The floor on its way from `before` to `after`, when the tiles ahead of `next` have been laid.
+spec fn partway(before: [Material?], after: [Material?], next: Int) -> [Material?] {
+  require before.size == after.size
+
+  range_list(0, before.size).map(tile => if tile < next { after[tile] } else { before[tile] })
+}
+
+spec fn breaks_a_list(puzzle: Puzzle, before: [Material?], after: [Material?]) -> Bool {
+  require before.size == puzzle.given.size and after.size == before.size
+
+  any person in 0..puzzle.routes.size {
+    is_possible(puzzle, before, person) and not is_possible(puzzle, after, person)
+  }
+}
+
+// The shocks for filling several gaps at once, which are those of laying them in reading order.
+// Two harmless tiles may break a list together, so each is judged with the earlier ones laid.
+pub fn Board.shocks_for(self, filled: [Material?]) -> Size {
+  require filled.size == @floor.size
+  proved require builds_on(filled, @floor)
+  claim result == range_list(0, filled.size).count(tile => {
+    breaks_a_list(@puzzle, partway(@floor, filled, tile), partway(@floor, filled, tile + 1))
+  })
+
+  // No list is broken for free, and a floor that's right costs nothing.
+  claim if breaks_a_list(@puzzle, @floor, filled) { result > 0 }
+  claim if fills(@puzzle.answer, filled) { result == 0 }
+
+  var floor = @floor, shocks = 0
+  for tile, wanted in filled {
+    invariant floor == partway(@floor, filled, tile)
+    invariant shocks == range_list(0, tile).count(earlier => {
+      breaks_a_list(@puzzle, partway(@floor, filled, earlier), partway(@floor, filled, earlier + 1))
+    })
+
+    invariant shocks >= 0 and if breaks_a_list(@puzzle, @floor, floor) { shocks > 0 }
+    invariant if fills(@puzzle.answer, filled) { shocks == 0 }
+
+    spec (before, after) = (partway(@floor, filled, tile), partway(@floor, filled, tile + 1))
+    if floor[tile] is none and wanted is some(material) {
+      board = Board(copy @puzzle, floor)
+      prove identical(board.floor, before) and identical(with_tile(board.floor, tile, none), before)
+      prove identical(with_tile(board.floor, tile, material), after)
+      is_shock = not board.objectors(tile, material).is_empty()
+      prove is_shock == breaks_a_list(@puzzle, before, after)
+      if is_shock { shocks += 1 }
+      floor[tile] = material
+    } else {
+      prove identical(before, after)
+    }
+  }
+
+  shocks
 }
 
 pub fn Board.is_solved(self) -> Bool {

@@ -38,3 +38,22 @@ test "a list that's broken counts against the tile that broke it, and no other" 
   expect lobby_with(:metal, none, none).objectors(5, :wood) == [0]
   expect lobby_with(:wood, none, none).objectors(6, :carpet) == [2]
 }
+
+test "filling several gaps costs a shock for each tile that breaks a list" {
+  empty = lobby_with(none, none, none)
+  expect empty.shocks_for(empty.floor) == 0
+  expect empty.shocks_for(lobby_with(:carpet, :metal, :wood).floor) == 0
+
+  // Metal on B2 breaks two lists, but it's one tile.
+  expect empty.shocks_for(lobby_with(:metal, none, none).floor) == 1
+
+  // B2 breaks Mia's list, and C2 Raj's.
+  expect empty.shocks_for(lobby_with(:wood, :carpet, none).floor) == 2
+
+  // Wood on B3 breaks Otto's list only because of the wood on B2.
+  expect empty.shocks_for(lobby_with(none, none, :wood).floor) == 0
+  expect empty.shocks_for(lobby_with(:wood, none, :wood).floor) == 2
+
+  // Mia's list was broken already, and the right tile isn't blamed for that.
+  expect lobby_with(:wood, none, none).shocks_for(lobby_with(:wood, :metal, none).floor) == 0
+}
