@@ -7,7 +7,9 @@ import ./rules/charge { Material }
 import ./rules/focus { Focus }
 import ./rules/grid { Heading }
 import ./rules/hint { Hint, hint_for }
+import ./rules/ink { inked }
 import ./rules/marks { Marks, Refusal }
+import ./rules/puzzle { gaps }
 import ./saves
 
 // Where things stand. The same tiles in a later game are a different position.
@@ -24,6 +26,8 @@ pub helper game(floor_number: FloorNumber) {
   pub live marks = @attempt.marks
   pub live standings = @puzzle.people().map(person => @board.standing(person))
   pub live is_solved = @board.is_solved()
+  live inked_floor = inked(@board.floor, @marks)
+  pub live tiles_to_ink = gaps(@board.floor).size - gaps(@inked_floor).size
   pub live walkers = parade(@board)
   pub var focus = Focus(@board)
   pub var history = undo.History<Work>.new()
@@ -89,7 +93,11 @@ pub helper game(floor_number: FloorNumber) {
   fn lay(material: Material) {
     objectors = @board.objectors(@focus.tile, material)
     floor = @board.laying(@focus.tile, material).floor
-    make_move(Work { ..@work, floor }, is_shock: not objectors.is_empty())
+    make_move(Work { ..@work, floor }, shocks: if objectors.is_empty() { 0 } else { 1 })
+  }
+
+  pub fn ink_in() {
+    make_move(Work { ..@work, floor: @inked_floor }, shocks: @board.shocks_for(@inked_floor))
   }
 
   pub fn lift() {
@@ -137,16 +145,16 @@ pub helper game(floor_number: FloorNumber) {
     @is_pencil_on = false
   }
 
-  fn make_move(changed: Work, is_shock: Bool = false) {
+  fn make_move(changed: Work, shocks: Size = 0) {
     if @is_solved or changed == @work { return }
     @history.record(@work)
-    keep(changed, is_shock: is_shock)
+    keep(changed, shocks: shocks)
   }
 
-  fn keep(changed: Work, is_shock: Bool = false) {
+  fn keep(changed: Work, shocks: Size = 0) {
     (before, after) = (@board, Board(@puzzle, changed.floor))
     var next = copy @attempt
-    next.record_move(after, changed.marks, is_shock)
+    next.record_move(after, changed.marks, shocks)
     if not saves.save(@attempt, next) {
       @history.clear()
       return

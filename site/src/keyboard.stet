@@ -4,13 +4,14 @@ import ./game { game }
 import ./rules/charge { Material }
 import ./rules/grid { Heading }
 
-pub type Order = go(Heading) | choose(Material) | pencil | lift | hint | undo | redo
+pub type Order = go(Heading) | choose(Material) | pencil | ink_in | lift | hint | undo | redo
 
 pub const commands: List<Command<Order>> = [
   Command { id: :choose(:carpet), label: "Lay or mark carpet", keys: "c" },
   Command { id: :choose(:wood), label: "Lay or mark wood", keys: "w" },
   Command { id: :choose(:metal), label: "Lay or mark metal", keys: "m" },
   Command { id: :pencil, label: "Turn Pencil on or off", keys: "p" },
+  Command { id: :ink_in, label: "Ink in what your marks have settled", keys: "i" },
   Command { id: :lift, label: "Lift the tile", keys: "backspace" },
   Command { id: :hint, label: "Ask for a hint", keys: "h" },
   Command { id: :go(:west), label: "Move left", keys: "left" },
@@ -29,6 +30,7 @@ pub fn carry_out(order: Order, play: game) {
     }
     :choose(material) => play.choose(material)
     :pencil => play.toggle_pencil()
+    :ink_in => play.ink_in()
     :lift => play.lift()
     :hint => play.ask_for_hint()
     :undo => play.step_back()

@@ -43,16 +43,16 @@ pub fn Attempt.has_real_counts(self) -> Bool {
 }
 
 // Records any change to the floor or its marks, including an Undo.
-pub fn Attempt.record_move(edit self, after: Board, marks: Marks, is_shock: Bool) {
+pub fn Attempt.record_move(edit self, after: Board, marks: Marks, new_shocks: Size) {
   claim @laid == after.floor and @marks == marks and @hints == old @hints
-  claim @shocks - old @shocks == if is_shock { 1 } else { 0 }
+  claim @shocks - old @shocks == new_shocks
   claim (@best != :unsolved) == (old @best != :unsolved or after.is_solved())
   claim (@best == :flawless)
     == (old @best == :flawless or (after.is_solved() and @shocks == 0 and @hints == 0))
 
   @laid = after.floor
   @marks = marks
-  if is_shock { @shocks += 1 }
+  @shocks += new_shocks
   if after.is_solved() {
     @best = if @best == :flawless or @is_flawless() { :flawless } else { :solved }
   }

@@ -56,7 +56,11 @@ small { display: block; font-size: 0.72rem; font-weight: 400; color: var(--faint
 .marking .pencil { border-color: var(--pencil); background: var(--pencil); color: var(--ink); }
 
 .tools { display: flex; flex-wrap: wrap; gap: 0.25rem; align-items: center; }
-.tally { margin: 0 auto 0 0.5rem; font-size: 0.9rem; color: var(--faint); }
+.tally { flex: 1 1 6.5rem; margin: 0 0 0 0.5rem; font-size: 0.9rem; line-height: 1.15; color: var(--faint); }
+.edits { display: flex; gap: 0.25rem; align-items: center; margin-inline-start: auto; }
+
+/* It has room for its longest name, so that Undo doesn't move from under the pointer. */
+.ink { min-width: 7.25rem; }
 
 @container (width < 32rem) {
   .material { flex-direction: column; gap: 0.2rem; padding-inline: 0; text-align: center; }
@@ -81,7 +85,4 @@ small { display: block; font-size: 0.72rem; font-weight: 400; color: var(--faint
   .material :global(.swatch) { justify-self: end; width: 1.3rem; height: 1.3rem; border-radius: 4px; }
   .material b { justify-self: start; }
   .material small { grid-column: span 2; line-height: 1; }
-
-  .segmented { margin-inline-end: auto; }
-  .tally { flex-basis: 100%; order: 1; }
 }

@@ -112,41 +112,50 @@ pub view Tools(play: game) {
       <span>"{gaps(play.board.floor).size.with_noun("tile", "tiles")} to lay"</span>
       if play.attempt.shocks > 0 { " · {play.attempt.shocks.with_noun("shock", "shocks")}" }
     </p>
-    <button
-      class="ghost icon"
-      aria-label="Undo"
-      data-tip="Undo"
-      disabled={not play.history.can_undo()}
-      on.click={play.step_back()}
-    >
-      <Icon name={icons.undo_2}/>
-    </button>
-    <button
-      class="ghost icon"
-      aria-label="Redo"
-      data-tip="Redo"
-      disabled={not play.history.can_redo()}
-      on.click={play.step_forward()}
-    >
-      <Icon name={icons.redo_2}/>
-    </button>
-    <button
-      class="ghost icon"
-      aria-label="Lift all your tiles"
-      data-tip="Lift all your tiles"
-      disabled={play.is_solved or play.board.floor == play.puzzle.given}
-      on.click={play.lift_all()}
-    >
-      <Icon name={icons.rotate_ccw}/>
-    </button>
-    <button
-      class="ghost icon"
-      aria-label="Erase all marks"
-      data-tip="Erase all marks"
-      disabled={play.is_solved or play.marks.struck.is_empty()}
-      on.click={play.erase_marks()}
-    >
-      <Icon name={icons.pencil_off}/>
-    </button>
+    <div class="edits">
+      <button
+        class="ghost icon"
+        aria-label="Undo"
+        data-tip="Undo"
+        disabled={not play.history.can_undo()}
+        on.click={play.step_back()}
+      >
+        <Icon name={icons.undo_2}/>
+      </button>
+      <button
+        class="ghost icon"
+        aria-label="Redo"
+        data-tip="Redo"
+        disabled={not play.history.can_redo()}
+        on.click={play.step_forward()}
+      >
+        <Icon name={icons.redo_2}/>
+      </button>
+      <button
+        class="ghost icon"
+        aria-label="Lift all your tiles"
+        data-tip="Lift all your tiles"
+        disabled={play.is_solved or play.board.floor == play.puzzle.given}
+        on.click={play.lift_all()}
+      >
+        <Icon name={icons.rotate_ccw}/>
+      </button>
+      <button
+        class="ghost icon"
+        aria-label="Erase all marks"
+        data-tip="Erase all marks"
+        disabled={play.is_solved or play.marks.struck.is_empty()}
+        on.click={play.erase_marks()}
+      >
+        <Icon name={icons.pencil_off}/>
+      </button>
+      <button class="small ink" disabled={play.tiles_to_ink == 0} on.click={play.ink_in()}>
+        if play.tiles_to_ink == 0 {
+          "Ink in"
+        } else {
+          "Ink in {play.tiles_to_ink.with_noun("tile", "tiles")}"
+        }
+      </button>
+    </div>
   </div>
 }
