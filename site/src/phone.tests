@@ -70,3 +70,37 @@ test "a hint or a refusal comes into view, however short the window and wherever
     }
   }
 }
+
+// Metal everywhere gives Ink in its longest name, and then breaks every list.
+test "Ink in leaves everything in view on a phone, and its name never moves Undo" {
+  set_time_limit(2m)
+  tab = open_penthouse(390, 780)
+  undo = tab.bounding_box("Undo")
+  tab.press("p")
+  for _ in gaps(puzzle_on(12).given) {
+    for key in ["c", "w", "right"] { tab.press(key) }
+  }
+
+  (erase, ink) = (tab.bounding_box("Erase all marks"), tab.bounding_box("Ink in 31 tiles"))
+  expect tab.bounding_box("Undo") == undo and not tab.overflows_horizontally(css("html"))
+  expect ink.x >= erase.x + erase.width
+    and erase.y <= ink.y + ink.height / 2.0 <= erase.y + erase.height
+  expect_all_in_view(tab)
+  tab.click("Ink in 31 tiles")
+  tab.scroll_by(css("html"), 0.0, -780.0)
+  expect tab.count(css(".shocked")) == 1
+  expect_all_in_view(tab)
+
+  // The keys still work, though the button that had the focus is now disabled.
+  tab.press("ctrl+z")
+  expect not tab.is_disabled("Ink in 31 tiles")
+}
+
+test "a double tap on an Ink in that wins doesn't leave the floor or start it again" {
+  tab = open_blank_tab()
+  tab.resize(390, 780)
+  tab.visit("/")
+  for key in ["c", "right", "m", "right", "p", "c", "m"] { tab.press(key) }
+  tab.double_click("Ink in 1 tile")
+  expect tab.is_visible("Floor 1: Lobby") and tab.is_visible("Every spark is explained!")
+}
