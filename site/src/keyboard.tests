@@ -49,3 +49,13 @@ test "the instructions explain the pencil and its key, and say that the doorknob
   expect tab.has_text(css("dialog"), "turn on the Pencil (key P)")
   expect tab.has_text(css("dialog"), "The doorknob's spark may be zero.")
 }
+
+test "the instructions explain Ink in, and list its key" {
+  tab = open_tab("/")
+  tab.click("How to play")
+  expect tab.has_text(css("dialog"), "Ink in (key I) lays every gap")
+  tab.click("Keys")
+  at = tab.texts(css("dialog dt")).find("Ink in what your marks have settled")
+    else panic("Ink in isn't listed")
+  expect tab.texts(css("dialog dd"))[at] == "I"
+}

@@ -42,6 +42,10 @@ pub view Instructions(on.close) {
       "Marks cost nothing and aren't checked, and you can still lay a struck material."
     </p>
     <p>
+      <b>"Ink in"</b>" (key I) lays every gap that your marks leave just one material. "
+      "It's one step for Undo, and the tiles count as if you'd laid them one by one."
+    </p>
+    <p>
       "Each floor has one answer, and you never need to guess. A tile that breaks someone's list is a "
       <b>"shock"</b>". Finish with no shocks and no hints for a flawless floor."
     </p>
