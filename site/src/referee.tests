@@ -55,6 +55,9 @@ pub fn Referee.struck(self, tile: Int) -> List<Material> {
   Material.all.filter(material => @floor[tile] is none and @marks.has((tile, material)))
 }
 
+// The gaps that have two materials struck, in reading order.
+pub fn Referee.settled(self) -> List<Int> { @unknown().filter(tile => @struck(tile).size == 2) }
+
 fn Referee.initials(self, tile: Int) -> List<Text> {
   @struck(tile).map(material => material.name.first_bytes(1).upper_ascii())
 }

@@ -15,6 +15,7 @@ type Step =
   | lift_all
   | mark(pick: Int, material: Material)
   | erase_marks
+  | ink_in
   | undo
   | redo
   | hint
@@ -49,6 +50,18 @@ fn random_step_with_pencil(edit rng: Rng) -> Step {
     1..=3 => :hint
     4..=13 => :mark(rng.below(4), Material.all[rng.below(3)])
     else => random_step(edit rng)
+  }
+}
+
+// A gap is settled by two marks, which seldom meet by chance, so these come in pairs.
+fn random_steps_with_ink(edit rng: Rng) -> List<Step> {
+  (pick, left) = (rng.below(7), Material.all[rng.below(3)])
+  match rng.below(8) {
+    0..=2 =>
+      Material.all.filter(material => material != left).map(struck => Step.mark(pick, struck))
+    3 | 4 => [:ink_in]
+    5 => [:undo]
+    else => [random_step_with_pencil(edit rng)]
   }
 }
 
@@ -105,6 +118,7 @@ fn Session.play(edit self, step: Step) {
       tab.click("Erase all marks")
       @move_to(Referee { ..@referee, marks: [] })
     }
+    :ink_in => @ink_in()
     :undo => {
       tab.press("ctrl+z")
       earlier = @here.past.pop() else return
@@ -158,6 +172,21 @@ fn Session.mark(edit self, tile: Int, material: Material) {
   is_refused = @referee.floor[tile] is not none or marked.struck(tile).size == 3
   expect @here.tab.count(css(".refusal")) == if is_refused { 1 } else { 0 }
   if not is_refused { @move_to(marked) }
+}
+
+fn Session.ink_in(edit self) {
+  looked_at = @referee.selected_in(@here.tab)
+  @here.tab.press("i")
+  expect @referee.selected_in(@here.tab) == looked_at
+
+  var inked = copy @referee
+  for tile in @referee.settled() {
+    left = Material.all.filter(material => not @referee.struck(tile).has(material))[0]
+    if not inked.shocked_by(tile, left).is_empty() { @shocks += 1 }
+    inked = inked.trying(tile, left)
+  }
+
+  if not @referee.settled().is_empty() { @move_to(inked) }
 }
 
 fn Session.move_to(edit self, take next: Referee) {
@@ -237,6 +266,9 @@ fn Session.expect_shown(self, seat: Seat) {
   expect seat.tab.is_disabled("Redo") == seat.future.is_empty()
   expect playing.is_pencil_on(seat.tab) == seat.is_pencil_on
   expect seat.tab.is_disabled("Erase all marks") == (@is_won() or @referee.marks.is_empty())
+  settled = @referee.settled().size
+  ink = if settled == 0 { "Ink in" } else { "Ink in {settled.with_noun("tile", "tiles")}" }
+  expect seat.tab.is_disabled(ink) == (settled == 0)
 
   // A complaint names everyone whose list is broken, unless a hint has taken its place.
   broken = @referee.puzzle.people().filter(person => @referee.is_broken(person))
@@ -296,6 +328,14 @@ test "random games with the pencil agree with the plain account" with test_tabs 
   expect_agreement(1 + seed % 3, steps)
 }
 
+test "random games with Ink in agree with the plain account" with test_tabs {
+  set_time_limit(2m)
+  seed = each(0..6)
+  var rng = random.new(seed), steps = List<Step>()
+  for _ in 0..20 { steps.append(random_steps_with_ink(edit rng)) }
+  expect_agreement(1 + seed % 3, steps)
+}
+
 test "a game with every kind of step that involves a mark agrees with the plain account"
     with test_tabs {
   set_time_limit(2m)
@@ -303,6 +343,15 @@ test "a game with every kind of step that involves a mark agrees with the plain 
     :mark(0, :carpet), :mark(0, :wood), :mark(0, :metal), :mark(2, :wood), :hint, :undo, :hint,
     :redo, :choose(:guided), :lay(0, :wood), :mark(0, :wood), :hint, :lift_all, :switch_tabs, :hint,
     :lay(2, :wood), :erase_marks, :hint, :undo, :reload, :finish, :mark(1, :metal), :play_again,
+  ])
+}
+
+test "a game in which both tabs ink in agrees with the plain account" with test_tabs {
+  set_time_limit(2m)
+  expect_agreement(1, [
+    :mark(0, :carpet), :mark(0, :metal), :mark(2, :carpet), :mark(2, :metal), :hint, :switch_tabs,
+    :ink_in, :undo, :redo, :switch_tabs, :undo, :lift_all, :lay(0, :carpet), :ink_in, :undo,
+    :mark(1, :carpet), :mark(1, :wood), :reload, :ink_in, :ink_in, :play_again, :ink_in,
   ])
 }
 
