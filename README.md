@@ -54,8 +54,8 @@ it can cost several, and is no cheaper a way to try a guess. The other choice is
   tiles" keeps them, and Play again clears them. They're saved and shared between tabs, as tiles are,
   and a floor with only marks is "Begun". A solved floor's marks can't be changed.
 - On a phone of 390 by 780, the plan, both charts, the materials and Pencil show together, even on
-  floor 12. Undo and the levels of help are a short scroll below. A hint or a refusal is in view when
-  it appears, at any size, and a refusal is shown beside a hint and not in its place.
+  floor 12. Undo, Ink in and the levels of help are a short scroll below. A hint or a refusal is in view
+  when it appears, at any size, and a refusal is shown beside a hint and not in its place.
 
 ## Ink in
 
@@ -106,8 +106,12 @@ charge.stet for a walk's list, and `charge_at` in outlook.stet for its charge at
 - Someone objects to a material just when their list could be completed with that tile lifted, but
   not with the material on it. So no tile breaks a list without an objection, and nobody objects
   while all your tiles are right.
-- Recording a shock or a hint adds one to its count, and only starting over lowers either. A win is
-  recorded as flawless just when both are zero, and nothing that's recorded lowers your best result.
+- The floor that's worked out for Ink in fills just the gaps that have two materials struck, each with
+  the third, and leaves every other tile as it was. So right marks never give a wrong tile.
+- The shocks worked out for it are the number of its tiles that break a list, laid in reading order.
+  There's at least one if it breaks any list, and none if every tile is right.
+- Recording shocks or a hint adds just that many to the count, and only starting over lowers either. A
+  win is recorded as flawless just when both are zero, and nothing recorded lowers your best result.
 - A save replaces the newest stored game just when that's the one the player saw. It changes no
   other floor's game, and lowers no best result. Reading and writing the stored text is only tested.
 - A hint picks a wrong tile if there is one. Next it picks a gap whose right material is struck, the
@@ -125,7 +129,8 @@ charge.stet for a walk's list, and `charge_at` in outlook.stet for its charge at
 - Of game.stet, it's only proved that what it saves is for the same floor, with no worse a best result.
   None covers what a view draws. So it's only tested that an objection becomes a shock and a cross,
   that a mark doesn't, that a hint is counted, worded and ended, and that each level of help gets the
-  right chart.
+  right chart. It's also only tested that Ink in saves that floor and those shocks, keeps the marks,
+  has the right count in its name, and is taken back by one Undo.
 
 **Only tested**
 
@@ -137,12 +142,13 @@ charge.stet for a walk's list, and `charge_at` in outlook.stet for its charge at
   one of the largest floor, at each level of help. So are the marks and their charts, for all 49 ways
   to mark one route of the lobby, and one way to mark the largest floor. The plan's tiles and routes
   are read back on three floors, and each material's color on one.
-- Thirty-one games are played in two tabs, which take turns, beside a plain account of them
-  (session.tests), and nine use the pencil. That checks the counts, Undo, the marks, the hints' reasons,
-  the best result and reloading.
-- The phone's layout is measured in Chromium, with each gap of floor 12 selected (phone.tests).
-- The keys, the pencil, the lift, the animation and the saves have example tests. Sound is run, but
-  nothing checks how it sounds.
+- Thirty-eight games are played in two tabs, which take turns, beside a plain account of them
+  (session.tests). Sixteen use the pencil, and seven of those Ink in. That checks the counts, Undo, the
+  marks, the hints' reasons, the best result and reloading.
+- The phone's layout is measured in Chromium, with each gap of floor 12 selected (phone.tests), and
+  so are the material buttons' heights, at four sizes of window.
+- The keys, the pencil, Ink in, the lift, the animation and the saves have example tests. Sound is
+  run, but nothing checks how it sounds.
 - A game outlasts a crash of the browser. Only slow/crash.py tries that, so run it after a change to
   saves.stet.
 
