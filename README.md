@@ -85,52 +85,67 @@ charge.stet for a walk's list, and `charge_at` in outlook.stet for its charge at
 
 **Proved**
 
+The puzzles:
+
 - Every puzzle's answer gives each route exactly its list of nonzero sparks, in size and order.
-- A full floor wins if every list matches, and never otherwise.
 - Every unknown tile lies on some route.
-- A route rules a material out just when no way of filling its other gaps gives its list, with the
-  laid tiles as they are. The search that decides this never misses a way, or makes one up. This
-  relies on no route crossing a tile twice, which is checked whenever one is made.
 - Every floor, including the lobby, has exactly one solution and needs no guessing. Whichever right
   tiles you've laid, the lists settle another.
-- The steps worked out for a chart are exactly those of the ways to fill its gaps with no struck
-  material. In Guided and Classic they're just the ways that also give the list, if there are any.
-  That includes the doorknob, and no step comes twice.
-- A chart finds that no way fits the marks just when it follows a list that could be completed, but
-  not without a struck material. If your tiles and marks are all right, it never finds that, and it
-  has every step of the true walk.
-- Marking strikes or restores that one material, and is refused just on a laid tile or for a gap's last
-  material. No tile ever has all three struck. Starting over leaves no marks.
-- Marks can't rule a material out, raise an objection or win a floor, since the claims here decide
-  each of those from the puzzle and the tiles alone. The code that does so is never given the marks.
-- Someone objects to a material just when their list could be completed with that tile lifted, but
-  not with the material on it. So no tile breaks a list without an objection, and nobody objects
-  while all your tiles are right.
-- The floor that's worked out for Ink in fills just the gaps that have two materials struck, each with
-  the third, and leaves every other tile as it was. So right marks never give a wrong tile.
-- The shocks worked out for it are the number of its tiles that break a list, laid in reading order.
-  There's at least one if it breaks any list, and none if every tile is right.
-- Recording shocks or a hint adds just that many to the count, and only starting over lowers either. A
-  win is recorded as flawless just when both are zero, and nothing recorded lowers your best result.
-- A save replaces the newest stored game just when that's the one the player saw. It changes no
-  other floor's game, and lowers no best result. Reading and writing the stored text is only tested.
-- A hint picks a wrong tile if there is one. Next it picks a gap whose right material is struck, the
-  selected one or else the first, and the material to restore is that right one. Otherwise it picks a
-  gap that the lists settle, with the right material, and prefers the selected tile. There's always a
-  hint while a gap is left.
-- A walk has the right charge and spark at each step, and ends before the first gap or at the door.
+
+Laying tiles:
+
+- A full floor wins if every list matches, and never otherwise.
 - No move and no saved game can change a given tile, and laying a tile changes no other.
+- A route rules a material out just when no way of filling its other gaps gives its list, with the
+  laid tiles as they are.
+- A material breaks someone's list just when the list could be completed with that tile empty, but
+  not with the material on it. The right material breaks no list, as long as your other tiles are right.
+- A walk has the right charge and spark at each step, and ends before the first gap or at the door.
+
+Marks and charts:
+
+- Marking strikes or restores that one material, and is refused just on a laid tile or for a gap's last
+  material. No tile ever has all three struck. Play again leaves no marks.
+- Marks play no part in ruling a material out, breaking a list or winning. Only laid tiles do.
+- A chart has each step of every way to fill the route's gaps without a struck material, up to the
+  doorknob. It has no other step, and none twice. In Guided and Classic, only the ways that give the
+  list count, if there are any.
+- "No way fits your marks" means just this: in Guided or Classic, the list could be completed, but
+  only with a material that you've struck.
+- If your tiles and marks are all right, a chart has every step of the true walk, and some way fits.
+
+Ink in and hints:
+
+- Ink in fills just the gaps that have two materials struck, each with the third, and changes no other
+  tile. So right marks never give a wrong tile.
+- It costs a shock for each of its tiles that breaks a list, laid in reading order. That's at least
+  one if any list breaks, and none if every tile on the floor is right.
+- A hint picks a wrong tile if there is one. Next it picks a gap whose right material is struck, the
+  selected one or else the first, and names that material. Otherwise it picks a gap that the lists
+  settle, with the right material, and prefers the selected tile. There's always a hint while a gap is left.
+
+Results and saves:
+
+- Each shock or hint that's recorded adds one to its count, and only Play again lowers either. A win
+  is flawless just when both are zero. No move or new game lowers your best result.
+- A move is saved just when the game that the browser has for that floor is the one you saw. It
+  changes none of the other games that the browser has, and lowers no best result among them.
 
 **Where the proofs stop**
 
-- Each is about calls that return, so none says that a floor can be made, or that nothing panics.
-  Indexes, sums and `require` lines that the compiler can't prove are checked at run time.
-- The maker gives a tile away wherever deduction gets stuck. That it leaves any to solve is only tested.
-- Of game.stet, it's only proved that what it saves is for the same floor, with no worse a best result.
-  None covers what a view draws. So it's only tested that an objection becomes a shock and a cross,
-  that a mark doesn't, that a hint is counted, worded and ended, and that each level of help gets the
-  right chart. It's also only tested that Ink in saves that floor and those shocks, keeps the marks,
-  has the right count in its name, and is taken back by one Undo.
+- **What's proved is what the rules work out, and not what the page does with it.** It's only tested
+  that the page draws the result, gives each level of help the right chart, and turns a broken list
+  into a shock and a cross, which a mark never is. So is counting, wording and ending a hint. So is
+  the rest of Ink in: that it saves those tiles and shocks, keeps the marks, has the right count in its
+  name, and is taken back by one Undo.
+- **No proof says that the browser keeps your games.** Reading and writing them is only tested. A save
+  goes by what the browser hands over, so a game that's missing from that is lost, even a win. That can
+  happen when two tabs save at the same instant, or if you move just as the page reopens after a crash.
+- **No proof says that the page never hangs or stops with an error.** Whatever the compiler can't
+  prove safe is checked as the page runs. So is the rule that no route crosses a tile twice, on which
+  ruling a material out relies.
+- **No proof says that a floor can be made, or has any tile left to solve.** The maker gives a tile
+  away wherever deduction gets stuck.
 
 **Only tested**
 
@@ -150,7 +165,7 @@ charge.stet for a walk's list, and `charge_at` in outlook.stet for its charge at
 - The keys, the pencil, Ink in, the lift, the animation and the saves have example tests. Sound is
   run, but nothing checks how it sounds.
 - A game outlasts a crash of the browser. Only slow/crash.py tries that, so run it after a change to
-  saves.stet.
+  saves.stet. It doesn't cover the two bugs after a crash that REVIEWS.md lists.
 
 Games that earlier releases saved are read from their old place, and copied by the first move. From
 then on the two copies are apart, so a rollback shows the games as they were before that move. If a
