@@ -14,7 +14,8 @@ floor 999. Each has an address, such as `?floor=7`, and your progress is kept in
   Your pencil marks narrow every chart further.
 - **Hint** points to a tile, and a second press says whose list rules out what. If you've laid a
   wrong tile, it points to that first, which it finds by comparing with the one answer. The second
-  press is free, but a hint belongs to its tab, so after a reload the same one counts again.
+  press is free. A tab remembers only its latest hint, until it reloads or leaves the floor. Any other
+  counts again.
 - Laying a tile that breaks someone's list is a **shock**, which Undo doesn't take back. A floor with
   no shocks and no hints is flawless, and the lift remembers your best result.
 - Tabs share their games. If one has missed another's move, its next move catches it up and does
@@ -29,17 +30,12 @@ It's written in Stet, whose pages are experimental. It has only been tried in Ch
     slow/crash.py          # kills a real browser, and checks that a win was kept
     stet release           # writes the site to site/dist
 
-## Open question
-
-**What should a wrong Ink in cost?** Its ticket doesn't mention shocks. As built, the rule above holds
-for each tile: a press costs the shocks that laying the same tiles by hand would, in reading order. So
-it can cost several, and is no cheaper a way to try a guess. The other choice is at most one for a press.
-
 ## Pencil marks
 
 - While **Pencil** (key P) is on, the material buttons and keys strike a material off the selected
-  gap, or restore it. It's off whenever a floor opens, and after Play again. Striking a gap's last
-  material, or marking a laid tile, is refused with a sentence, which stays until you do something else.
+  gap, or restore it. Striking a gap's last material, or marking a laid tile, is refused with a
+  sentence, which stays until you do something else.
+- Pencil is off whenever a floor opens. It belongs to its tab, so Play again turns it off only there.
 - A gap with one material left is still a gap, and a struck material can still be laid. A laid tile's
   marks are hidden, and have no effect until it's lifted.
 - A chart draws only the ways that use no struck material. In Guided and Classic, if the list can be
@@ -66,13 +62,17 @@ it can cost several, and is no cheaper a way to try a guess. The other choice is
 - It works at every level of help, with Pencil on or off, and changes neither Pencil nor the selected
   tile. It isn't a hint. Unless it solves the floor, one Undo puts back every tile.
 - The tiles are like any others that you lay. Each one that breaks a list is a shock, judged with
-  those before it in reading order already laid. Undo doesn't take the shocks back, and Redo adds none.
+  those before it in reading order already laid, so one wrong press can cost several. Undo doesn't
+  take the shocks back, and Redo adds none.
 
 ## Other rules and limits
 
 - **The doorknob's spark may be zero,** so a list's last spark may have been on a plate, and the charts
   allow for that. In every answer, though, everyone does get a spark at the doorknob.
 - **A Guided game can be flawless.**
+- **The letter keys need a Latin layout.**
+- **A tab that's still on a release with the old saves plays apart.** Once the games have been copied,
+  what's played there isn't carried over.
 - **The plain address stays plain.** `/` opens the floor that was played last. So a link to it names no
   floor, and after a reload, going Back to it may show a different floor than it did.
 - **Two saves at the same instant may lose a move.** A browser has no lock on this storage, so if two
