@@ -26,8 +26,8 @@ It's written in Stet, whose pages are experimental. It has only been tried in Ch
     stet run --watch       # serves the page
     stet prove             # proves the claims
     stet test              # runs the tests
+    stet test --scripts    # also runs those in test/, which drive a real browser
     slow/every-floor.sh    # makes all 999 floors again, as JavaScript
-    slow/crash.py          # kills a real browser, and checks that a win was kept
     stet release           # writes the site to site/dist
 
 ## Pencil marks
@@ -164,8 +164,8 @@ Results and saves:
   so are the material buttons' heights, at four sizes of window.
 - The keys, the pencil, Ink in, the lift, the animation and the saves have example tests. Sound is
   run, but nothing checks how it sounds.
-- A game outlasts a crash of the browser. Only slow/crash.py tries that, so run it after a change to
-  saves.stet. It doesn't cover the two bugs after a crash that REVIEWS.md lists.
+- A game outlasts a crash of the browser. test/crash.py tries that, though it doesn't cover the two
+  bugs after a crash that REVIEWS.md lists.
 
 Games that earlier releases saved are read from their old place, and copied by the first move. From
 then on the two copies are apart, so a rollback shows the games as they were before that move. If a
