@@ -64,6 +64,19 @@ class Tab:
         self.load(path)
         self.expect("!!document.querySelector('.plan')")
 
+    def visit_and_at_once(self, path, script):
+        """Runs `script` at the first instant that the page has a floor."""
+        watcher = self.call("Page.addScriptToEvaluateOnNewDocument", source="""
+            new MutationObserver((_, observer) => {
+              if (!document.querySelector('.plan')) return
+              observer.disconnect()
+              %s
+              window.hasActed = true
+            }).observe(document, {childList: true, subtree: true})""" % script)
+        self.load(path)
+        self.expect("window.hasActed")
+        self.call("Page.removeScriptToEvaluateOnNewDocument", **watcher)
+
     def press(self, *keys):
         for key in keys:
             self.call("Input.dispatchKeyEvent", type="keyDown", key=key)

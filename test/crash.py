@@ -3,8 +3,18 @@
 import unittest
 from chromium import BrowserTest
 
+flawless = "Flawless: no shocks and no hints."
+
+
+def press(key):
+    return f"document.body.dispatchEvent(new KeyboardEvent('keydown', {{key: '{key}', bubbles: true}}))"
+
 
 class Crash(BrowserTest):
+    def play(self, floor, initials):
+        self.tab.visit(f"/?floor={floor}")
+        self.tab.lay(initials)
+
     def test_a_win_is_kept(self):
         self.tab.visit("/")
         self.tab.lay("cmw")
@@ -12,6 +22,25 @@ class Crash(BrowserTest):
         self.crash()
         self.tab.visit("/")
         self.tab.expect_text(".tally", "0 tiles to lay")
+
+    def test_an_early_move_keeps_the_other_floors_case_1(self):
+        self.play(1, "cmw")
+        self.play(7, "cwc")
+        self.crash()
+        self.tab.visit_and_at_once("/?floor=2", press("c"))
+        self.tab.visit("/?floor=1")
+        self.tab.expect_text(".victory p", flawless)
+        self.tab.visit("/?floor=7")
+        self.tab.expect_text(".tally", "17 tiles to lay")
+
+    def test_an_early_move_keeps_its_own_floor_case_2(self):
+        self.play(1, "cmw")
+        self.crash()
+        self.tab.visit_and_at_once("/?floor=1", press("w"))
+        for _ in ["a moment later", "after a reload"]:
+            self.tab.expect_text(".victory p", flawless)
+            self.tab.expect("""!!document.querySelector('[aria-label="B2, carpet"]')""")
+            self.tab.visit("/?floor=1")
 
 
 unittest.main()
