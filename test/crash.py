@@ -42,5 +42,21 @@ class Crash(BrowserTest):
             self.tab.expect("""!!document.querySelector('[aria-label="B2, carpet"]')""")
             self.tab.visit("/?floor=1")
 
+    def test_the_plain_address_opens_the_last_floor_and_stays_there_case_6(self):
+        self.play(7, "c")
+        self.crash()
+        self.tab.visit("/")
+        self.tab.expect_text(".floor", "Floor 7: Legal")
+        self.tab.expect_text(".tally", "19 tiles to lay")
+
+        other = self.new_tab()
+        other.visit("/?floor=3")
+        other.press("c")
+
+        # The lift shows when the first tab has heard of that move.
+        self.tab.evaluate("document.querySelector('.floor').click()")
+        self.tab.expect_text(".stop:nth-child(3) small", "Begun")
+        self.tab.expect_text(".floor", "Floor 7: Legal")
+
 
 unittest.main()
