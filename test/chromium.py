@@ -64,7 +64,7 @@ class Tab:
         self.load(path)
         self.expect("!!document.querySelector('.plan')")
 
-    def visit_and_at_once(self, path, script):
+    def visit_and_at_once(self, path, script, meanwhile=lambda: None):
         """Runs `script` at the first instant that the page has a floor."""
         watcher = self.call("Page.addScriptToEvaluateOnNewDocument", source="""
             new MutationObserver((_, observer) => {
@@ -74,6 +74,7 @@ class Tab:
               window.hasActed = true
             }).observe(document, {childList: true, subtree: true})""" % script)
         self.load(path)
+        meanwhile()
         self.expect("window.hasActed")
         self.call("Page.removeScriptToEvaluateOnNewDocument", **watcher)
 
@@ -85,6 +86,11 @@ class Tab:
         """Lays a material on each gap in turn, by its key, and moves on to the next."""
         for initial in initials:
             self.press(initial, "ArrowRight")
+
+
+def press(key):
+    """A script that presses a key, for when DevTools would be too late."""
+    return f"document.body.dispatchEvent(new KeyboardEvent('keydown', {{key: '{key}', bubbles: true}}))"
 
 
 class QuietHandler(http.server.SimpleHTTPRequestHandler):
@@ -111,6 +117,10 @@ class BrowserTest(unittest.TestCase):
 
     def new_tab(self):
         return Tab(self.chromium, self.site)
+
+    def play(self, floor, initials):
+        self.tab.visit(f"/?floor={floor}")
+        self.tab.lay(initials)
 
     def crash(self):
         time.sleep(2)

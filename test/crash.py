@@ -1,20 +1,12 @@
 #!/usr/bin/env python3
 """Kills the browser, and checks what's still there when it starts again."""
 import unittest
-from chromium import BrowserTest
+from chromium import BrowserTest, press
 
 flawless = "Flawless: no shocks and no hints."
 
 
-def press(key):
-    return f"document.body.dispatchEvent(new KeyboardEvent('keydown', {{key: '{key}', bubbles: true}}))"
-
-
 class Crash(BrowserTest):
-    def play(self, floor, initials):
-        self.tab.visit(f"/?floor={floor}")
-        self.tab.lay(initials)
-
     def test_a_win_is_kept(self):
         self.tab.visit("/")
         self.tab.lay("cmw")
