@@ -75,6 +75,8 @@ It's written in Stet, whose pages are experimental. It has only been tried in Ch
   what's played there isn't carried over.
 - **The plain address stays plain.** `/` opens the floor that was played last. So a link to it names no
   floor, and after a reload, going Back to it may show a different floor than it did.
+- **No floor shows until the saves have loaded,** which is a moment after the page opens. So no move can
+  be made before a crash's losses are back. If the browser's storage hangs, the page goes on waiting.
 - **Two saves at the same instant may lose a move.** A browser has no lock on this storage, so if two
   tabs save within a few milliseconds, one move is lost, even on different floors.
 
@@ -140,7 +142,7 @@ Results and saves:
   name, and is taken back by one Undo.
 - **No proof says that the browser keeps your games.** Reading and writing them is only tested. A save
   goes by what the browser hands over, so a game that's missing from that is lost, even a win. That can
-  happen when two tabs save at the same instant, or if you move just as the page reopens after a crash.
+  happen when two tabs save at the same instant.
 - **No proof says that the page never hangs or stops with an error.** Whatever the compiler can't
   prove safe is checked as the page runs. So is the rule that no route crosses a tile twice, on which
   ruling a material out relies.
@@ -164,8 +166,9 @@ Results and saves:
   so are the material buttons' heights, at four sizes of window.
 - The keys, the pencil, Ink in, the lift, the animation and the saves have example tests. Sound is
   run, but nothing checks how it sounds.
-- A game outlasts a crash of the browser. test/crash.py tries that, though it doesn't cover the two
-  bugs after a crash that REVIEWS.md lists.
+- A game outlasts a crash of the browser. test/crash.py kills a real one. test/slow_disk.py holds up
+  the saves' return, and checks that the first screen is the usual one and that no first move costs a
+  game. Stet doesn't promise the order of loading that saves.stet relies on, so that test guards it.
 
 Games that earlier releases saved are read from their old place, and copied by the first move. From
 then on the two copies are apart, so a rollback shows the games as they were before that move. If a

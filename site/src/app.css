@@ -1,3 +1,7 @@
+/* It only shows if the wait is long, so that it doesn't flash at every visit. */
+.loading { padding: 2rem; text-align: center; color: var(--faint); animation: unseen 1s; }
+@keyframes unseen { from, to { opacity: 0; } }
+
 /* The charts grow taller with the page's width, so a short window gets a narrower page. */
 .office {
   max-width: clamp(78rem, 180dvh, 110rem);

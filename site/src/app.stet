@@ -14,6 +14,14 @@ import ./views/plan { Plan }
 import ./views/victory { Victory }
 
 view Page() {
+  if saves.are_loaded {
+    <Building/>
+  } else {
+    <p class="loading" role="status">"Loading your games…"</p>
+  }
+}
+
+view Building() {
   // This is read once, so that playing in another tab doesn't move this one to a different floor.
   var home = saves.last_played
   live number = floor_in(router.query("floor")) else @home

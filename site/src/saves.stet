@@ -10,6 +10,17 @@ live earlier = storage.slot("floors", Saved(), from_text: Saved.from_text)
 // Only this area outlasts a crash of the browser.
 live floors = storage.slot("floors", @earlier.value, from_text: Saved.from_text, area: :unsent)
 
+// After a crash, the saves are out of date until a moment after the page opens, and saving anything
+// before then would make that last. So the page shows no floor until this is true.
+pub var are_loaded = false
+
+// Storage doesn't say when it has put them back, or that there was no need. But it answers no call
+// for a file until then, which test/slow_disk.py checks.
+task load {
+  _ = await Storage.get_file("none")
+  @are_loaded = true
+}
+
 pub live floors_played = @floors.value.attempts.map(attempt => attempt.number)
 pub live last_played: FloorNumber = @floors_played.last() else 1
 
