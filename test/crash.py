@@ -4,6 +4,7 @@ import unittest
 from chromium import BrowserTest, press
 
 flawless = "Flawless: no shocks and no hints."
+chosen_level = ".segmented [aria-pressed=true]"
 
 
 class Crash(BrowserTest):
@@ -49,6 +50,15 @@ class Crash(BrowserTest):
         self.tab.evaluate("document.querySelector('.floor').click()")
         self.tab.expect_text(".stop:nth-child(3) small", "Begun")
         self.tab.expect_text(".floor", "Floor 7: Legal")
+
+    def test_the_level_of_help_is_kept_case_6(self):
+        self.tab.visit("/?floor=7")
+        self.tab.evaluate("document.querySelector('.segmented :last-child').click()")
+        self.tab.lay("c")
+        self.crash()
+        self.tab.visit("/")
+        self.tab.expect_text(".tally", "19 tiles to lay")
+        self.tab.expect_text(chosen_level, "Expert")
 
 
 unittest.main()
