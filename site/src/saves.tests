@@ -1,5 +1,6 @@
 import json
 import test_tabs { TabStorageArea, css, open_tab }
+import ./keyboard
 import ./playing { flooring, lay, mark, marks_on, saved_text, selected, solve_lobby, while_frozen }
 
 with test_tabs
@@ -227,4 +228,21 @@ test "a tab that has missed a mark catches up, and neither marks nor lays over i
   newest = saved_text(tab)
   tab.click(each("Carpet", "Erase all marks", "Undo"))
   expect saved_text(tab) == newest and marks_on(tab, "B2") == "WM" and tab.is_disabled("Undo")
+}
+
+test "whatever is pressed, nothing is saved where a crash could take it" {
+  set_time_limit(2m)
+  tab = open_tab("/?floor=2")
+  for command in keyboard.commands { tab.press(command.keys.replace("mod", "ctrl")) }
+
+  // The Tab key reaches every control, and Escape closes any dialog that one opens.
+  for _ in 0..tab.count(css("button, [tabindex='0']")) + 1 {
+    for key in ["tab", "enter", "escape"] { tab.press(key) }
+  }
+
+  for area in TabStorageArea.all.filter(area => area != :unsent) {
+    expect tab.stored_keys(area) == []
+  }
+
+  expect tab.stored_keys(:unsent).has("floors") and tab.stored_keys(:unsent).has("assistance")
 }
