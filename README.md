@@ -166,15 +166,16 @@ Results and saves:
   so are the material buttons' heights, at four sizes of window.
 - The keys, the pencil, Ink in, the lift, the animation and the saves have example tests. Sound is
   run, but nothing checks how it sounds.
-- A game outlasts a crash of the browser. test/crash.py kills a real one. test/slow_disk.py holds up
-  the saves' return, and checks that the first screen is the usual one and that no first move costs a
-  game. Stet doesn't promise the order of loading that saves.stet relies on, so that test guards it.
+- Games and the level of help outlast a crash. test/crash.py kills a real browser. test/slow_disk.py
+  holds up the saves' return, and checks that the first screen is the usual one and that no first move
+  costs a game. Stet doesn't promise the order of loading that saves.stet relies on, so that test guards it.
 
 Games that earlier releases saved are read from their old place, and copied by the first move. From
 then on the two copies are apart, so a rollback shows the games as they were before that move. If a
 save isn't a list of games at all, the page goes back to the old copy, or starts afresh. Damaged text
 is kept, under `floors.unread` or `floors.replaced`. A release from before the pencil can read today's
-saves, but drops every floor's marks at its first move.
+saves, but drops every floor's marks at its first move. A level of help that an earlier release saved is
+copied as the page first opens, and from then on those two copies are apart too.
 
 A floor's number is its seed, so a change to building.stet, maker.stet, wander.stet or the solver can
 change the puzzles under people's saved games. A test compares every floor's room, routes, lists, given

@@ -36,6 +36,7 @@ class SlowDisk(BrowserTest):
     def setUp(self):
         super().setUp()
         self.play(1, "cmw")
+        self.tab.evaluate("document.querySelector('.segmented :last-child').click()")
         self.play(7, "cwc")
         time.sleep(2)
         self.holder = self.new_tab()

@@ -1,6 +1,7 @@
 // The player's choices, which apply to every floor.
 import json { Json }
 import storage
+import ./saves
 
 pub table Assistance | label: Str | summary: Str {
   guided             | "Guided"   | "Materials that a list rules out are crossed off for you."
@@ -10,7 +11,15 @@ pub table Assistance | label: Str | summary: Str {
 
 Assistance is Json
 
-live saved_assistance = storage.slot("assistance", Assistance.classic)
+// Earlier releases saved here, where a crash could take it.
+live earlier = storage.slot("assistance", Assistance.classic)
+live saved_assistance = storage.slot("assistance", @earlier.value, area: :unsent)
+
+task copy_earlier_choice {
+  run while saves.are_loaded
+
+  if @saved_assistance.found is none and @earlier.found is some(choice) { set_assistance(choice) }
+}
 
 pub live assistance = @saved_assistance.value
 
