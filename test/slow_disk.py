@@ -17,6 +17,8 @@ moves = {
     "choose a level": "document.querySelector('.segmented button').click()",
 }
 
+look = "window.seen = document.body.innerText"
+
 # An empty database is left free, so that waiting for just any of them won't pass.
 hold_up_databases = """(async () => {
   const result = request => new Promise(done => request.onsuccess = () => done(request.result))
@@ -43,22 +45,21 @@ class SlowDisk(BrowserTest):
         self.holder.load("/icon.svg")
         self.tab.call("Page.bringToFront")
 
-    def reopen_and_at_once(self, address, script):
-        def let_go():
-            time.sleep(0.3)
-            self.holder.evaluate("isHolding = false")
+    def let_go(self):
+        time.sleep(0.3)
+        self.holder.evaluate("isHolding = false")
 
+    def reopen_and_at_once(self, address, script):
         self.tab.load("/icon.svg")
         self.tab.evaluate("localStorage.clear()")
         self.holder.evaluate(hold_up_databases)
-        self.tab.visit_and_at_once(address, script, meanwhile=let_go)
+        self.tab.visit_and_at_once(address, script, meanwhile=self.let_go)
 
     def saved_games(self):
         text = self.tab.evaluate("Object.entries(localStorage).find(([key]) => key.endsWith('floors'))[1]")
         return {game["number"]: game for game in json.loads(text)["attempts"]}
 
     def test_the_first_screen_is_the_usual_one(self):
-        look = "window.seen = document.body.innerText"
         usual = {}
         for address in addresses:
             self.tab.visit_and_at_once(address, look)
@@ -81,6 +82,17 @@ class SlowDisk(BrowserTest):
                     self.assertEqual(after[number]["best"], game["best"], case)
                     kept = [was and now for was, now in zip(game["laid"], after[number]["laid"])]
                     self.assertEqual(kept, game["laid"], case)
+
+    def test_a_reload_that_cuts_a_save_short_leaves_nothing_for_a_crash_to_take(self):
+        for name, move in moves.items():
+            self.tab.visit("/?floor=2")
+            self.holder.evaluate(hold_up_databases)
+            self.tab.evaluate(move)
+            self.tab.visit_and_at_once("/?floor=2", look, meanwhile=self.let_go)
+            reloaded = (self.tab.evaluate("seen"), self.saved_games())
+            time.sleep(2)
+            self.reopen_and_at_once("/?floor=2", look)
+            self.assertEqual((self.tab.evaluate("seen"), self.saved_games()), reloaded, name)
 
 
 unittest.main()
