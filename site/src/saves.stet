@@ -17,8 +17,11 @@ pub var are_loaded = false
 // Storage doesn't say when it has put them back, or that there was no need. But it answers no call
 // for a file until then, which test/slow_disk.py checks.
 task load {
-  _ = await Storage.get_file("none")
+  answer = await Storage.get_file("none")
   @are_loaded = true
+
+  // A reload may have cut short the copy that's kept for a crash, and any write makes it afresh.
+  if answer is not :failed(_) { _ = Storage.set(:unsent, "opened", "yes") }
 }
 
 pub live floors_played = @floors.value.attempts.map(attempt => attempt.number)
