@@ -75,6 +75,10 @@ It's written in Stet, whose pages are experimental. It has only been tried in Ch
   what's played there isn't carried over.
 - **The plain address stays plain.** `/` opens the floor that was played last. So a link to it names no
   floor, and after a reload, going Back to it may show a different floor than it did.
+- **A stray tap does nothing** on a new floor, on a win, or after Play again. That's a tap or click that
+  began before the screen was drawn, or within half a second and 100 pixels of the one that led to it.
+  Keys, and all other taps, count however quick they are. The page can only tell when it was drawn to
+  within a frame or two, and a slower double tap counts as two if the screen was drawn in between.
 - **No floor shows until the saves have loaded,** which is a moment after the page opens. So no move can
   be made before a crash's losses are back. If the browser's storage hangs, the page goes on waiting.
 - **Two saves at the same instant may lose a move.** A browser has no lock on this storage, so if two
@@ -164,6 +168,8 @@ Results and saves:
   marks, the hints' reasons, the best result and reloading.
 - The phone's layout is measured in Chromium, with each gap of floor 12 selected (phone.tests), and
   so are the material buttons' heights, at four sizes of window.
+- Stray taps are tried in Chromium with its CPU slowed (test/double_tap.py) or kept busy
+  (test/stray_taps.py). The phone is emulated, and no real one has been tried.
 - The keys, the pencil, Ink in, the lift, the animation and the saves have example tests. Sound is
   run, but nothing checks how it sounds.
 - Games and the level of help outlast a crash. test/crash.py kills a real browser. test/slow_disk.py

@@ -1,4 +1,5 @@
 // Sparks at the Doorknob: work out an office's flooring from the shocks that people got.
+import browser
 import router
 import widgets/shortcuts
 import widgets/tooltips
@@ -6,6 +7,7 @@ import ./game { game }
 import ./keyboard
 import ./rules/building { FloorNumber }
 import ./saves
+import ./taps
 import ./views/chart { Statement }
 import ./views/coach { Coach }
 import ./views/masthead { Masthead }
@@ -35,11 +37,22 @@ view Office(number: FloorNumber) {
   live play = game(number)
   var listener = shortcuts.Listener()
 
+  task begin_screen {
+    restart on @play.is_solved
+
+    taps.begin_screen()
+  }
+
   fn press(key: KeyEvent) {
     if @listener.press(key, keyboard.commands) is some(order) { keyboard.carry_out(order, @play) }
   }
 
-  <div class="office" on.keydown={press(event)}>
+  <div
+    class="office"
+    on.keydown={press(event)}
+    on.mount={taps.guard(element)}
+    on.pointerdown={taps.note(event.time_stamp, event.client_x, event.client_y)}
+  >
     <Masthead number={number}/>
     <main>
       <div class="screenful">

@@ -5,6 +5,7 @@ import widgets/dialog
 import ../rules/attempt { Attempt }
 import ../rules/building { FloorNumber, named_floors, title_of, top_floor }
 import ../saves
+import ../taps
 
 pub fn go_to_floor(number: FloorNumber) { router.push("?floor={number}") }
 
@@ -18,7 +19,13 @@ pub view Lift(current: FloorNumber, on.close) {
     ride_to(named_floors + 1 + Random.below(top_floor - named_floors))
   }
 
-  <dialog.Dialog class="lift" aria-label="Choose a floor" on.close={on.close()}>
+  // The page's own handler doesn't hear a press inside a dialog.
+  <dialog.Dialog
+    class="lift"
+    aria-label="Choose a floor"
+    on.close={on.close()}
+    on.pointerdown={taps.note(event.time_stamp, event.client_x, event.client_y)}
+  >
     <header>
       <h2>"Which floor?"</h2>
       <button class="ghost icon" aria-label="Close" on.click={on.close()}>
