@@ -1,4 +1,4 @@
-import test_tabs { BrowserTab, css, open_blank_tab }
+import test_tabs { BoundingBox, BrowserTab, css, open_blank_tab }
 import ./playing { mark }
 import ./rules/building { puzzle_on }
 import ./rules/puzzle { gaps }
@@ -103,4 +103,20 @@ test "a double tap on an Ink in that wins doesn't leave the floor or start it ag
   for key in ["c", "right", "m", "right", "p", "c", "m"] { tab.press(key) }
   tab.double_click("Ink in 1 tile")
   expect tab.is_visible("Floor 1: Lobby") and tab.is_visible("Every spark is explained!")
+}
+
+fn is_inside(part: BoundingBox, whole: BoundingBox) -> Bool {
+  whole.x <= part.x
+    and part.x + part.width <= whole.x + whole.width
+    and whole.y <= part.y
+    and part.y + part.height <= whole.y + whole.height
+}
+
+test "at 320 wide, the page doesn't scroll sideways, and the buttons are in their panel (case 8)" {
+  tab = open_penthouse(320, 640)
+  tab.visit(each("/?floor=1", "/?floor=12"))
+  expect not tab.overflows_horizontally(css("html"))
+  for button in ["Carpet", "Wood", "Metal", "Pencil", "Lift this tile"] {
+    expect is_inside(tab.bounding_box(button), tab.bounding_box(css(".materials")))
+  }
 }
