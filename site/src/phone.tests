@@ -1,5 +1,5 @@
 import test_tabs { BoundingBox, BrowserTab, css, open_blank_tab }
-import ./playing { mark }
+import ./playing { mark, solve_lobby }
 import ./rules/building { puzzle_on }
 import ./rules/puzzle { gaps }
 
@@ -119,4 +119,35 @@ test "at 320 wide, the page doesn't scroll sideways, and the buttons are in thei
   for button in ["Carpet", "Wood", "Metal", "Pencil", "Lift this tile"] {
     expect is_inside(tab.bounding_box(button), tab.bounding_box(css(".materials")))
   }
+}
+
+fn expect_nothing_sticks_out(tab: BrowserTab) {
+  parts = [
+    "html", "header", "button", "dialog", "ol", ".coach", ".statement", ".materials", ".tools",
+  ]
+  for width in [320, 336, 352, 360, 375, 390] {
+    tab.resize(width, 640)
+    spilling =
+      parts.filter(part => tab.count(css(part)) > 0 and tab.overflows_horizontally(css(part)))
+    expect (width, spilling) == (width, [])
+  }
+}
+
+test "on any phone, every panel, button and dialog has room for what's in it" {
+  set_time_limit(2m)
+  tab = open_penthouse(320, 640)
+  match each("play", "lift", "instructions", "win") {
+    "play" => {
+      tab.click("Guided")
+      for key in ["p", "c", "w", "m", "h", "h"] { tab.press(key) }
+    }
+    "lift" => tab.click("Floor 12: Penthouse")
+    "instructions" => tab.click("How to play")
+    else => {
+      tab.visit("/?floor=1")
+      solve_lobby(tab)
+    }
+  }
+
+  expect_nothing_sticks_out(tab)
 }
