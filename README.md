@@ -70,6 +70,7 @@ It's written in Stet, whose pages are experimental. It has only been tried in Ch
 - **The doorknob's spark may be zero,** so a list's last spark may have been on a plate, and the charts
   allow for that. In every answer, though, everyone does get a spark at the doorknob.
 - **A Guided game can be flawless.**
+- **The page fits a phone as narrow as 320,** with no sideways scrolling.
 - **The letter keys need a Latin layout.**
 - **A tab that's still on a release with the old saves plays apart.** Once the games have been copied,
   what's played there isn't carried over.
@@ -167,7 +168,8 @@ Results and saves:
   (session.tests). Sixteen use the pencil, and seven of those Ink in. That checks the counts, Undo, the
   marks, the hints' reasons, the best result and reloading.
 - The phone's layout is measured in Chromium, with each gap of floor 12 selected (phone.tests), and
-  so are the material buttons' heights, at four sizes of window.
+  so are the material buttons' heights, at four sizes of window. At six widths from 320 to 390, nothing
+  sticks out of the page, a panel, a button or a dialog.
 - Stray taps are tried in Chromium with its CPU slowed (test/double_tap.py) or kept busy
   (test/stray_taps.py). The phone is emulated, and no real one has been tried.
 - The keys, the pencil, Ink in, the lift, the animation and the saves have example tests. Sound is

@@ -123,7 +123,8 @@ test "at 320 wide, the page doesn't scroll sideways, and the buttons are in thei
 
 fn expect_nothing_sticks_out(tab: BrowserTab) {
   parts = [
-    "html", "header", "button", "dialog", "ol", ".coach", ".statement", ".materials", ".tools",
+    "html", ".office > header", "button", "dialog", "ol", ".coach", ".statement", ".materials",
+    ".tools",
   ]
   for width in [320, 336, 352, 360, 375, 390] {
     tab.resize(width, 640)

@@ -8,3 +8,7 @@ b { color: var(--spark); }
 .example li { display: grid; gap: 0.3rem; justify-items: center; margin: 0; }
 .example li > :global(svg) { width: 2.3rem; height: 2.3rem; }
 .example b { display: flex; align-items: center; }
+
+@media (width < 24rem) {
+  .example li > :global(svg) { width: 1.9rem; height: 1.9rem; }
+}

@@ -35,3 +35,9 @@ b {
 
 .solved b { border-color: var(--spark); color: var(--spark); }
 .flawless b { border-color: #fff3bd; background: var(--spark); color: var(--ink); box-shadow: 0 0 0.9rem #ffd84d88; }
+
+@media (width < 24rem) {
+  .lift { padding-inline: 1.1rem; }
+  .stop { gap: 0.3rem; padding-inline: 0.25rem; font-size: 0.9rem; }
+  b { width: 2.2rem; height: 2.2rem; }
+}

@@ -86,3 +86,10 @@ small { display: block; font-size: 0.72rem; font-weight: 400; color: var(--faint
   .material b { justify-self: start; }
   .material small { grid-column: span 2; line-height: 1; }
 }
+
+/* The narrowest phones have no room for the name beside the swatch. */
+@media (width < 22rem) {
+  .material { grid-template: auto auto 1.25rem / auto; justify-items: center; }
+  .material :is(:global(.swatch), b) { justify-self: center; }
+  .material small { grid-column: auto; }
+}
