@@ -78,10 +78,11 @@ It's written in Stet, whose pages are experimental. It has only been tried in Ch
   floor, and after a reload, going Back to it may show a different floor than it did.
 - **A stray tap does nothing** on a new floor, on a win, or after Play again. That's a tap or click that
   began before the screen was drawn, or within half a second and 100 pixels of the one that led to it.
-  Keys, and all other taps, count however quick they are. The page can only tell when it was drawn to
-  within a frame or two, and a slower double tap counts as two if the screen was drawn in between.
-- **No floor shows until the saves have loaded,** which is a moment after the page opens. So no move can
-  be made before a crash's losses are back. If the browser's storage hangs, the page goes on waiting.
+  Keys, and quick taps in ordinary play, all count. The page can only tell when it was drawn to within
+  a frame or two, and a slower double tap counts as two if the screen was drawn in between.
+- **A crash loses no game, best result or level of help from 2 seconds or more before it.** So no floor
+  shows until the saves have loaded, a moment after the page opens. If the browser's storage hangs, the
+  page goes on waiting.
 - **Two saves at the same instant may lose a move.** A browser has no lock on this storage, so if two
   tabs save within a few milliseconds, one move is lost, even on different floors.
 

@@ -21,6 +21,7 @@ task load {
   @are_loaded = true
 
   // A reload may have cut short the copy that's kept for a crash, and any write makes it afresh.
+  // If files can't be read, that copy may not have been either, so it's left alone.
   if answer is not :failed(_) { _ = Storage.set(:unsent, "opened", "yes") }
 }
 
