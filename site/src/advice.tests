@@ -1,5 +1,5 @@
 import test_tabs { css, open_tab }
-import ./playing { coach, lay, selected, tile }
+import ./playing { coach, lay, selected, solve_lobby, tile }
 
 test "a hint points to a tile and then spells it out, which counts once" with test_tabs {
   tab = open_tab("/")
@@ -55,4 +55,34 @@ test "doing what the hints say solves a floor, even where it takes two lists" wi
   }
 
   expect joint_hints > 0 and tab.is_visible("It took 0 shocks and 20 hints.")
+}
+
+test "a hint is forgotten on leaving the floor, and counts again" with test_tabs {
+  tab = open_tab("/")
+  tab.click("Hint")
+  expect tab.count(css(".hinting")) == 1
+  tab.click("Floor 1: Lobby")
+  tab.click(css(".stop", showing: "Mail Room"))
+  tab.back()
+  expect tab.is_visible("Floor 1: Lobby") and tab.count(css(".hinting")) == 0
+  tab.click("Hint")
+  solve_lobby(tab)
+  expect tab.is_visible("It took 0 shocks and 2 hints.")
+}
+
+test "the lobby's lesson gives way to a complaint, and other floors explain the level of help"
+    with test_tabs {
+  tab = open_tab("/")
+  tab.click(tile("C2"))
+  expect coach(tab)
+    == "Mia felt two sparks, and the doorknob gives only the last. What released the first?"
+  tab.click("Carpet")
+  lay(tab, "B2", "Metal")
+  expect coach(tab)
+    == "Ouch! The lists of Mia, Otto and Raj can't be completed now. Check their routes."
+  tab.visit("/?floor=2")
+  tab.click("Expert")
+  expect coach(tab)
+    == "Pick a dashed tile, and lay the material that suits both of its routes. "
+      + "Charts ignore the lists, so the fitting is up to you."
 }

@@ -45,6 +45,19 @@ test "a surprise floor is in the tower, and joins the lift once it's begun" {
   expect tab.texts(css(".stop small"))[12..] == ["Begun"]
 }
 
+test "the lift lists tower floors in order, and choosing this floor only closes it" {
+  tab = open_tab("/?floor=500")
+  tab.click("Wood")
+  tab.visit("/?floor=20")
+  tab.click("Wood")
+  tab.click("Pencil")
+  tab.click("Floor 20: The Tower")
+  expect tab.texts(css(".stop b")).join(" ") == "1 2 3 4 5 6 7 8 9 10 11 12 20 500"
+  tab.click(css(".stop b", text: "20"))
+  expect tab.count(css("dialog")) == 0 and tab.is_visible("Floor 20: The Tower")
+  expect playing.is_pencil_on(tab) and tab.is_enabled("Undo")
+}
+
 test "an address without a real floor opens the one that was played last" {
   tab = open_tab("/?floor=3")
   tab.click("Wood")

@@ -24,6 +24,12 @@ test "the arrows skip given tiles, wrap round and carry the focus" {
   expect tab.is_focused(tile("C2"))
 }
 
+test "Enter or Space on a person goes to the first gap on their route, and puts their chart first" {
+  tab = open_tab("/")
+  tab.press_in("Raj felt 1, 2: open", each("enter", "space"))
+  expect selected(tab) == "C2" and tab.texts(css(".statement h2")) == ["Raj", "Mia"]
+}
+
 test "keys lift, undo and redo" {
   tab = open_tab("/")
   for key in ["c", "backspace", "ctrl+z"] { tab.press(key) }

@@ -1,5 +1,5 @@
-import test_tabs { css, open_tab, wait }
-import ./playing { lay, solve_lobby }
+import test_tabs { becomes_true, css, open_blank_tab, open_tab, wait }
+import ./playing { lay, solve_lobby, tile }
 
 with test_tabs
 
@@ -63,4 +63,26 @@ test "whichever tab changes a route and changes it back, only the other walks go
     tabs[each(0, 1)].press(key)
     expect tabs[0].count(css(".walk")) == 1
   }
+}
+
+test "with reduced motion, nobody walks unless they're asked to" {
+  tab = open_blank_tab()
+  tab.set_reduced_motion(true)
+  tab.visit("/")
+  lay(tab, "B2", "Carpet")
+  lay(tab, "C2", "Metal")
+  expect tab.count(css(".walk")) == 0
+  tab.click("Walk Mia's route")
+  expect tab.count(css(".walk")) == 1
+  expect becomes_true(10s, () => tab.count(css(".walk")) == 0)
+  lay(tab, "B3", "Wood")
+  expect tab.is_visible("Every spark is explained!") and tab.count(css(".walk")) == 0
+}
+
+test "a route that starts on a gap can't be walked until that's laid" {
+  tab = open_tab("/?floor=12")
+  tab.click(tile("E1"))
+  expect tab.is_disabled("Walk Mia's route")
+  tab.click("Carpet")
+  expect tab.is_enabled("Walk Mia's route")
 }

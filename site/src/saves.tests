@@ -29,6 +29,18 @@ test "a save that can't be read starts a new game" {
   expect tab.is_visible("3 tiles to lay")
 }
 
+test "a save that's cut short starts afresh, and its text is kept" {
+  tab = open_tab("/")
+  solve_lobby(tab)
+  whole = saved_text(tab) else panic("the win wasn't saved")
+  cut = whole.first_bytes(whole.size - 5)
+  tab.store(:unsent, "floors", cut)
+  tab.reload()
+  expect tab.is_visible("Floor 1: Lobby") and tab.is_visible("3 tiles to lay")
+  lay(tab, "B2", "Carpet")
+  expect tab.is_visible("2 tiles to lay") and tab.stored(:unsent, "floors.unread") == cut
+}
+
 test "a floor can be solved when nothing can be saved" {
   tab = open_tab("/")
   tab.set_storage_full(true)
