@@ -1,7 +1,9 @@
 import json
 import test_tabs { TabStorageArea, css, open_tab }
 import ./keyboard
-import ./playing { flooring, lay, mark, marks_on, saved_text, selected, solve_lobby, while_frozen }
+import ./playing {
+  flooring, is_pencil_on, lay, mark, marks_on, saved_text, selected, solve_lobby, while_frozen,
+}
 
 with test_tabs
 
@@ -119,6 +121,31 @@ test "Play again in a tab that's behind doesn't wipe the game that's now going o
 
   tab.click("Play again")
   expect tab.is_visible("2 tiles to lay")
+}
+
+test "Play again in a tab that's behind still turns Pencil off, and goes to the first gap" {
+  (tab, other) = (open_tab("/"), open_tab("/"))
+  mark(tab, "B3", "Metal")
+  solve_lobby(other)
+  while_frozen(tab, elsewhere => {
+    elsewhere.click("Play again")
+    lay(elsewhere, "B2", "Carpet")
+  })
+
+  expect is_pencil_on(tab) and selected(tab) == "B3"
+  tab.click("Play again")
+  expect not is_pencil_on(tab) and selected(tab) == "C2"
+}
+
+test "in a tab that has missed only a hint, a refused move ends Undo, and a refused hint doesn't" {
+  tab = open_tab("/")
+  lay(tab, "B2", "Carpet")
+  while_frozen(tab, other => other.click("Hint"))
+  newest = saved_text(tab)
+  pressed = each("Wood", "Hint")
+  tab.click(pressed)
+  expect saved_text(tab) == newest and tab.count(css(".hinting")) == 0
+  expect tab.is_disabled("Undo") == (pressed == "Wood")
 }
 
 test "a hint from the last game isn't paid for by a different one in the new game" {
