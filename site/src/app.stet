@@ -59,7 +59,7 @@ view Office(number: FloorNumber) {
         <div class="room"><Plan play={@play}/></div>
         <div class="desk">
           if @play.is_solved { <Victory play={@play}/> } else { <Coach play={@play}/> }
-          for person in @play.focus.people { <Statement play={@play} person={person}/> }
+          for person in @play.selection.people { <Statement play={@play} person={person}/> }
           <Palette play={@play}/>
         </div>
       </div>

@@ -25,15 +25,15 @@ pub const commands: List<Command<Order>> = [
 pub fn carry_out(order: Order, play: game) {
   match order {
     :go(heading) => {
-      play.move_focus(heading)
-      Window.focus("tile-{play.focus.tile}")
+      play.selection.step(heading)
+      Window.focus("tile-{play.selection.tile}")
     }
     :choose(material) => play.choose(material)
-    :pencil => play.toggle_pencil()
-    :ink_in => play.ink_in()
+    :pencil => play.pencil.toggle()
+    :ink_in => play.pencil.ink_in()
     :lift => play.lift()
     :hint => play.ask_for_hint()
-    :undo => play.step_back()
-    :redo => play.step_forward()
+    :undo => play.moves.undo()
+    :redo => play.moves.redo()
   }
 }

@@ -108,10 +108,10 @@ view Step(play: game, person: Int, step: Int, layout: Plot) {
   <g
     class="step"
     class.unknown={play.puzzle.is_unknown(tile)}
-    class.selected={play.focus.tile == tile}
+    class.selected={play.selection.tile == tile}
     transform="translate({layout.x(F64(step) + 0.5)} {strip_middle})"
     role="presentation"
-    on.click={play.select(tile)}
+    on.click={play.selection.select(tile)}
   >
     <rect
       class="band"

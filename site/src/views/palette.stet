@@ -9,18 +9,18 @@ import ./flooring { Swatch }
 import ./strike { Strike }
 
 pub view Palette(play: game) {
-  name = play.puzzle.grid.name_of(play.focus.tile)
-  laid = play.board.floor[play.focus.tile]
+  name = play.puzzle.grid.name_of(play.selection.tile)
+  laid = play.board.floor[play.selection.tile]
 
   <div
     class="materials"
-    class.marking={play.is_pencil_on}
+    class.marking={play.pencil.is_on}
     role="group"
-    aria-label={if play.is_pencil_on { "Marks for {name}" } else { "Flooring for {name}" }}
+    aria-label={if play.pencil.is_on { "Marks for {name}" } else { "Flooring for {name}" }}
   >
     <h2>
       <small>
-        if play.is_pencil_on { "Mark " } else { "Tile " }
+        if play.pencil.is_on { "Mark " } else { "Tile " }
       </small>
       {name}
     </h2>
@@ -28,9 +28,9 @@ pub view Palette(play: game) {
     <button
       class="plain pencil"
       role="switch"
-      aria-checked={play.is_pencil_on}
+      aria-checked={play.pencil.is_on}
       disabled={play.is_solved}
-      on.click={play.toggle_pencil()}
+      on.click={play.pencil.toggle()}
     >
       <Icon name={icons.pencil}/>"Pencil"
     </button>
@@ -47,10 +47,10 @@ pub view Palette(play: game) {
 }
 
 view MaterialButton(play: game, material: Material) {
-  live objectors = play.board.objectors(play.focus.tile, material)
+  live objectors = play.board.objectors(play.selection.tile, material)
 
   is_crossed_off = preferences.assistance == :guided and not @objectors.is_empty()
-  is_struck = play.marks.shows(play.board.floor, play.focus.tile, material)
+  is_struck = play.marks.shows(play.board.floor, play.selection.tile, material)
 
   <button
     class="plain material"
@@ -64,7 +64,7 @@ view MaterialButton(play: game, material: Material) {
         "about-{material.name}"
       }
     }
-    aria-pressed={play.board.floor[play.focus.tile] == some(material)}
+    aria-pressed={play.board.floor[play.selection.tile] == some(material)}
     disabled={play.is_solved}
     on.click={play.choose(material)}
   >
@@ -117,8 +117,8 @@ pub view Tools(play: game) {
         class="ghost icon"
         aria-label="Undo"
         data-tip="Undo"
-        disabled={not play.history.can_undo()}
-        on.click={play.step_back()}
+        disabled={not play.moves.can_undo}
+        on.click={play.moves.undo()}
       >
         <Icon name={icons.undo_2}/>
       </button>
@@ -126,8 +126,8 @@ pub view Tools(play: game) {
         class="ghost icon"
         aria-label="Redo"
         data-tip="Redo"
-        disabled={not play.history.can_redo()}
-        on.click={play.step_forward()}
+        disabled={not play.moves.can_redo}
+        on.click={play.moves.redo()}
       >
         <Icon name={icons.redo_2}/>
       </button>
@@ -145,15 +145,19 @@ pub view Tools(play: game) {
         aria-label="Erase all marks"
         data-tip="Erase all marks"
         disabled={play.is_solved or play.marks.struck.is_empty()}
-        on.click={play.erase_marks()}
+        on.click={play.pencil.erase_marks()}
       >
         <Icon name={icons.pencil_off}/>
       </button>
-      <button class="small ink" disabled={play.tiles_to_ink == 0} on.click={play.ink_in()}>
-        if play.tiles_to_ink == 0 {
+      <button
+        class="small ink"
+        disabled={play.pencil.tiles_to_ink == 0}
+        on.click={play.pencil.ink_in()}
+      >
+        if play.pencil.tiles_to_ink == 0 {
           "Ink in"
         } else {
-          "Ink in {play.tiles_to_ink.with_noun("tile", "tiles")}"
+          "Ink in {play.pencil.tiles_to_ink.with_noun("tile", "tiles")}"
         }
       </button>
     </div>

@@ -16,14 +16,14 @@ pub view Plan(play: game) {
   <svg
     class="plan"
     class.solved={play.is_solved}
-    class.marking={play.is_pencil_on}
+    class.marking={play.pencil.is_on}
     viewBox="{-corridor_width} {-corridor_width} {width + margins} {height + margins}"
     role="group"
     aria-label="Floor plan"
   >
     <rect class="wall" x="-5" y="-5" width={width + 10} height={height + 10} rx="6"/>
     for tile in 0..play.board.floor.size { <Tile play={play} tile={tile}/> }
-    <Cursor at={center_of(play.puzzle.grid.spot_of(play.focus.tile))}/>
+    <Cursor at={center_of(play.puzzle.grid.spot_of(play.selection.tile))}/>
     for person in play.puzzle.people() { <Trail play={play} person={person}/> }
     for walk in play.walkers.walks {
       <Walker puzzle={play.puzzle} walk={walk} on.finish={play.walkers.finish(walk.id)}/>
@@ -36,7 +36,7 @@ view Tile(play: game, tile: Int) {
   material = play.board.floor[tile]
   struck = play.marks.shown_on(play.board.floor, tile)
   label = "{name}, {flooring_name(material)}{marks_text(struck)}"
-  is_selected = play.focus.tile == tile
+  is_selected = play.selection.tile == tile
 
   <g transform="translate({center_of(play.puzzle.grid.spot_of(tile)).text()})">
     if play.puzzle.is_unknown(tile) {
@@ -47,8 +47,8 @@ view Tile(play: game, tile: Int) {
         aria-label={label}
         aria-current={if is_selected { "true" }}
         tabindex={if is_selected { 0 } else { -1 }}
-        on.click={play.select(tile)}
-        on.keydown.enter={play.select(tile)}
+        on.click={play.selection.select(tile)}
+        on.keydown.enter={play.selection.select(tile)}
       >
         <Patch name={name} material={material} key={material}/>
         for crossed in struck {
@@ -100,7 +100,7 @@ view Trail(play: game, person: Int) {
 
   <g
     class="trail {play.standings[person].name}"
-    class.shown={play.focus.people.has(person)}
+    class.shown={play.selection.people.has(person)}
     style.color={who(person).color}
   >
     <path class="casing" d={path}/>
@@ -110,7 +110,7 @@ view Trail(play: game, person: Int) {
       transform="translate({center_of(route.door).text()})"
       role="presentation"
       aria-hidden="true"
-      on.click={play.follow(person)}
+      on.click={play.selection.follow(person)}
     >
       <rect x="-20" y="-30" width="40" height="60" rx="4"/>
       <text x="-3" y="-11">{who(person).initial()}</text>
@@ -131,9 +131,9 @@ view Witness(play: game, person: Int) {
     role="button"
     tabindex="0"
     aria-label="{who(person).label} felt {list_text(sparks)}: {standing.name}"
-    on.click={play.follow(person)}
-    on.keydown.enter={play.follow(person)}
-    on.keydown.space.prevent={play.follow(person)}
+    on.click={play.selection.follow(person)}
+    on.keydown.enter={play.selection.follow(person)}
+    on.keydown.space.prevent={play.selection.follow(person)}
   >
     <circle r="23"/>
     <text>{who(person).initial()}</text>
