@@ -1,5 +1,5 @@
 import test_tabs { css, open_tab }
-import ./playing { coach, lay, selected, solve_lobby, tile }
+import ./playing { coach, lay, progress_in_lift, selected, solve_lobby, tile }
 
 test "a hint points to a tile and then spells it out, which counts once" with test_tabs {
   tab = open_tab("/")
@@ -20,7 +20,7 @@ test "a hint points to a tile and then spells it out, which counts once" with te
   tab.click("Play again")
   expect coach(tab).starts_with("Everyone keeps getting zapped!")
   tab.click("Floor 1: Lobby")
-  expect tab.texts(css(".stop small"))[0] == "Solved"
+  expect progress_in_lift(tab)[0] == "Solved"
 }
 
 test "a broken list is reported, and a hint finds the tile that's to blame" with test_tabs {

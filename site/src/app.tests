@@ -1,5 +1,5 @@
 import test_tabs { css, open_tab }
-import ./playing { flooring, lay, saved_text, solve_lobby }
+import ./playing { flooring, lay, progress_in_lift, saved_text, solve_lobby }
 import ./rules/puzzle { gaps }
 
 with test_tabs
@@ -23,7 +23,7 @@ test "the lift shows how each floor is going, and each keeps its own tiles and h
   lay(tab, "B2", "Wood")
   solve_lobby(tab)
   tab.click("Floor 1: Lobby")
-  expect tab.texts(css(".stop small"))[..3] == ["Solved", "Begun", "New"]
+  expect progress_in_lift(tab)[..3] == ["Solved", "Begun", "New"]
 }
 
 test "a worse game doesn't take away a flawless one" {
@@ -33,7 +33,7 @@ test "a worse game doesn't take away a flawless one" {
   lay(tab, "B2", "Wood")
   solve_lobby(tab)
   tab.click("Floor 1: Lobby")
-  expect tab.texts(css(".stop small"))[0] == "Flawless"
+  expect progress_in_lift(tab)[0] == "Flawless"
 }
 
 test "a surprise floor is in the tower, and joins the lift once it's begun" {
@@ -42,7 +42,7 @@ test "a surprise floor is in the tower, and joins the lift once it's begun" {
   tab.click("Surprise me")
   tab.click("Wood")
   tab.click(css("button", showing: "The Tower"))
-  expect tab.texts(css(".stop small"))[12..] == ["Begun"]
+  expect progress_in_lift(tab)[12..] == ["Begun"]
 }
 
 test "the lift lists tower floors in order, and choosing this floor only closes it" {
@@ -103,14 +103,14 @@ test "a floor that has cost a hint isn't new" {
   tab = open_tab("/")
   tab.click("Hint")
   tab.click("Floor 1: Lobby")
-  expect tab.texts(css(".stop small"))[0] == "Begun"
+  expect progress_in_lift(tab)[0] == "Begun"
 }
 
 test "whichever key is pressed first, a floor is new just if nothing was saved for it" {
   tab = open_tab("/")
   tab.press(keyboard.commands[each(0..keyboard.commands.size)].keys.replace("mod", "ctrl"))
   tab.click("Floor 1: Lobby")
-  expect tab.texts(css(".stop small"))[0] == if saved_text(tab) is none { "New" } else { "Begun" }
+  expect progress_in_lift(tab)[0] == if saved_text(tab) is none { "New" } else { "Begun" }
 }
 
 test "the three material buttons are the same height, however their captions wrap" {

@@ -1,5 +1,5 @@
 import test_tabs { css, open_tab }
-import ./playing { flooring, lay, selected, solve_lobby, tile }
+import ./playing { flooring, lay, selected, solve_lobby, tally, tile }
 
 with test_tabs
 
@@ -74,7 +74,7 @@ test "a shock is counted once, stays after Undo, and isn't blamed on a right til
   tab = open_tab("/")
   tab.double_click("Wood")
   lay(tab, "C2", "Metal")
-  expect tab.texts(css(".tally")) == ["1 tile to lay · 1 shock"]
+  expect tally(tab) == "1 tile to lay · 1 shock"
   tab.click("Undo")
   tab.click("Undo")
   solve_lobby(tab)
@@ -88,5 +88,5 @@ test "shocks add up, and breaking a list that was explained is one" {
   lay(tab, "C2", "Metal")
   expect tab.is_visible("Mia felt 2, 1: explained")
   lay(tab, "B2", "Wood")
-  expect tab.texts(css(".tally")) == ["1 tile to lay · 2 shocks"]
+  expect tally(tab) == "1 tile to lay · 2 shocks"
 }

@@ -1,7 +1,7 @@
 import test_tabs { BrowserTab, css, open_tab }
 import ./playing {
   charges, coach, flooring, is_pencil_on, lay, mark, marks_on, of_person, saved_text, selected,
-  tile, while_frozen,
+  tally, tile, while_frozen,
 }
 import ./rules/charge { Material }
 
@@ -13,8 +13,6 @@ fn settle(tab: BrowserTab, name: Str, left: Material) {
     if material != left { mark(tab, name, material.label) }
   }
 }
-
-fn tally(tab: BrowserTab) -> Text { tab.texts(css(".tally"))[0] }
 
 test "Ink in is offered only while a gap has two materials struck (case 1)" {
   tab = open_tab("/?floor=2")

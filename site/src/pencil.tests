@@ -1,18 +1,14 @@
-import json
 import test_tabs { BrowserTab, css, open_tab }
 import ./playing {
-  charges, coach, flooring, is_pencil_on, lay, mark, marks_on, of_person, saved_text, selected,
-  solve_lobby, tile,
+  charges, coach, flooring, is_pencil_on, lay, mark, marks_on, of_person, progress_in_lift,
+  saved_games, saved_text, selected, solve_lobby, tally, tile,
 }
-import ./rules/saved { Saved }
 
 with test_tabs
 
 const no_way = "No way fits your marks"
 
-fn hints_counted(tab: BrowserTab) -> Int {
-  json.decode<Saved>(saved_text(tab) else "").attempts[0].hints
-}
+fn hints_counted(tab: BrowserTab) -> Int { saved_games(tab)[0].hints }
 
 // A chart as the ticket writes it.
 fn chart(tab: BrowserTab, name: Str) -> Text { charges(tab, name).replace(" or ", "/") }
@@ -24,7 +20,7 @@ test "while Pencil is on, the keys strike a material off or restore it, and lay 
   expect is_pencil_on(tab) and tab.count(css(".marking")) == 2
   expect coach(tab).starts_with("Pencil is on.")
   expect marks_on(tab, "B2") == "WM" and flooring(tab, "B2") == "unknown"
-  expect tab.texts(css(".tally")) == ["3 tiles to lay"]
+  expect tally(tab) == "3 tiles to lay"
   for key in ["p", "c"] { tab.press(key) }
   expect flooring(tab, "B2") == "carpet"
 }
@@ -102,7 +98,7 @@ test "marks narrow a chart, and lay nothing (case 1)" {
   expect chart(tab, "Mia") == "0, 1, 2, 2, 3"
   tab.click("Expert")
   expect chart(tab, "Mia") == "0, 1, 2, 0/2, 0/1/2/3"
-  expect tab.texts(css(".tally")) == ["7 tiles to lay"] and tab.count(css(".walk")) == 0
+  expect tally(tab) == "7 tiles to lay" and tab.count(css(".walk")) == 0
 }
 
 test "a chart says when no way fits the marks, and nothing else judges them (case 2)" {
@@ -111,7 +107,7 @@ test "a chart says when no way fits the marks, and nothing else judges them (cas
   expect tab.has_text(of_person("Mia", "header"), no_way)
   expect not tab.has_text(of_person("Otto", "header"), no_way)
   expect chart(tab, "Mia") == "1, 0/1, 0/1/2, 1/2/3" and chart(tab, "Otto") == "0, 1, 1, 2"
-  expect tab.count(css(".impossible")) == 0 and tab.texts(css(".tally")) == ["3 tiles to lay"]
+  expect tab.count(css(".impossible")) == 0 and tally(tab) == "3 tiles to lay"
   tab.click("Expert")
   expect chart(tab, "Mia") == "1, 0/1, 0/1/2, 1/2/3" and not tab.is_visible(no_way)
   tab.click("Guided")
@@ -125,7 +121,7 @@ test "a struck material can be laid, which hides its mark until it's lifted (cas
   mark(tab, "B2", "Carpet")
   tab.click("Pencil")
   tab.click("Carpet")
-  expect tab.texts(css(".tally")) == ["2 tiles to lay"] and tab.count(css(".strike")) == 0
+  expect tally(tab) == "2 tiles to lay" and tab.count(css(".strike")) == 0
   expect chart(tab, "Mia") == "1, 2, 0, 1" and not tab.is_visible(no_way)
   tab.click("Lift this tile")
   expect marks_on(tab, "B2") == "C" and tab.is_visible(no_way)
@@ -147,7 +143,7 @@ test "a gap's last material stays, and marks are undone, redone and saved (case 
   tab.reload()
   expect marks_on(tab, "B3") == "CM" and not is_pencil_on(tab)
   tab.click("Floor 1: Lobby")
-  expect tab.texts(css(".stop small"))[0] == "Begun"
+  expect progress_in_lift(tab)[0] == "Begun"
 }
 
 test "a hint names a wrongly marked gap, then its material, until that's restored (case 5)" {
@@ -180,7 +176,7 @@ test "a wrong tile comes before a wrong mark, and a refusal doesn't hide the hin
   expect selected(tab) == "B2"
   before = saved_text(tab)
   tab.press("c")
-  expect saved_text(tab) == before and tab.texts(css(".tally")) == ["2 tiles to lay · 1 shock"]
+  expect saved_text(tab) == before and tally(tab) == "2 tiles to lay · 1 shock"
   expect tab.is_visible("B2 is laid, and only a gap can be marked.")
   expect coach(tab).starts_with("The lists can't all be completed with B2 as it is.")
 }

@@ -1,5 +1,8 @@
 // Steps and questions that the page tests share.
+import json
 import test_tabs { BrowserTab, css, open_tab }
+import ./rules/attempt { Attempt }
+import ./rules/saved { Saved }
 
 pub fn tile(name: Str) -> Text { css(".plan .tile[aria-label^='{name},']") }
 
@@ -23,6 +26,15 @@ pub fn marks_on(tab: BrowserTab, name: Str) -> Text {
 }
 
 pub fn coach(tab: BrowserTab) -> Text { tab.texts(css(".coach p"))[0] }
+
+// The tiles left to lay, and any shocks, as in "2 tiles to lay · 1 shock".
+pub fn tally(tab: BrowserTab) -> Text {
+  [only] = tab.texts(css(".tally")) else panic("the page should have one tally")
+  only
+}
+
+// What the open lift says of each floor that it lists, such as "Begun".
+pub fn progress_in_lift(tab: BrowserTab) -> List<Text> { tab.texts(css(".stop small")) }
 
 // What the plan draws on a tile.
 pub fn flooring(tab: BrowserTab, name: Str) -> Text? {
@@ -51,6 +63,15 @@ pub fn solve_lobby(tab: BrowserTab) {
 }
 
 pub fn saved_text(tab: BrowserTab) -> Text? { tab.stored(:unsent, "floors") }
+
+pub fn saved_games(tab: BrowserTab) -> List<Attempt> {
+  json.decode<Saved>(saved_text(tab) else panic("nothing is saved")).attempts
+}
+
+// A save that holds these games. Each is JSON text, so that it can be damaged or leave fields out.
+pub fn save_of(games: [Text]) -> Text { "\{\"attempts\":[{games.join(",")}]}" }
+
+pub fn store_games(tab: BrowserTab, games: [Text]) { tab.store(:unsent, "floors", save_of(games)) }
 
 // Plays on in another tab, whose saves `tab` isn't told of.
 pub fn while_frozen(tab: BrowserTab, play: fn(BrowserTab)) {

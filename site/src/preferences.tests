@@ -36,15 +36,20 @@ test "Expert charts every charge that the flooring allows, and is remembered" {
 }
 
 test "the level, the win and the mark that the last release saved are all there (case 7)" {
-  won = `{"number":1,"laid":["wood","carpet","carpet","wood","carpet","carpet","metal","carpet",`
-    + `"carpet","wood","carpet","wood"],"marks":{"struck":[]},"shocks":0,"hints":0,`
-    + `"best":"flawless","restarts":0}`
-  marked = `{"number":2,"laid":["metal","wood","carpet",null,"carpet","metal",null,null,"wood",`
-    + `"carpet",null,null,"metal",null,null,"carpet"],"marks":{"struck":[{"tile":13,`
-    + `"material":"metal"}]},"shocks":0,"hints":0,"best":"unsolved","restarts":0}`
+  text = `
+    {"attempts":[{"number":1,
+    "laid":["wood","carpet","carpet","wood","carpet","carpet","metal","carpet","carpet","wood",
+    "carpet","wood"],
+    "marks":{"struck":[]},"shocks":0,"hints":0,"best":"flawless","restarts":0},
+    {"number":2,
+    "laid":["metal","wood","carpet",null,"carpet","metal",null,null,"wood","carpet",null,null,
+    "metal",null,null,"carpet"],
+    "marks":{"struck":[{"tile":13,"material":"metal"}]},
+    "shocks":0,"hints":0,"best":"unsolved","restarts":0}]}
+    `
   tab = open_tab("/")
   tab.store(:local, "assistance", `"guided"`)
-  tab.store(:unsent, "floors", `{"attempts":[` + "{won},{marked}]}")
+  tab.store(:unsent, "floors", text)
   tab.visit("/")
   expect tab.attribute("Guided", "aria-pressed") == "true" and marks_on(tab, "B4") == "M"
   tab.visit("/?floor=1")

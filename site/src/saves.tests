@@ -2,8 +2,11 @@ import json
 import test_tabs { TabStorageArea, css, open_tab }
 import ./keyboard
 import ./playing {
-  flooring, is_pencil_on, lay, mark, marks_on, saved_text, selected, solve_lobby, while_frozen,
+  flooring, is_pencil_on, lay, mark, marks_on, progress_in_lift, save_of, saved_games, saved_text,
+  selected, solve_lobby, store_games, tally, while_frozen,
 }
+import ./rules/charge { Material }
+import ./rules/marks { Mark }
 
 with test_tabs
 
@@ -26,7 +29,7 @@ test "two tabs work on one floor, and neither can undo the other's tile" {
 
 test "a save that can't be read starts a new game" {
   tab = open_tab("/")
-  tab.store(:unsent, "floors", `{"attempts":[{"number":0,"laid":["lava"]}]}`)
+  store_games(tab, [`{"number":0,"laid":["lava"]}`])
   tab.reload()
   expect tab.is_visible("3 tiles to lay")
 }
@@ -52,14 +55,17 @@ test "a floor can be solved when nothing can be saved" {
 
 test "a game that the first release saved goes on where it was" {
   tab = open_tab("/")
-  laid = `["wood","carpet","carpet","wood","carpet","carpet","metal","carpet","carpet",null,"carpet","wood"]`
-  text = `{"attempts":[{"number":1,"shocks":3,"hints":2,"best":"flawless","laid":` + laid + "}]}"
+  text = `
+    {"attempts":[{"number":1,"shocks":3,"hints":2,"best":"flawless",
+    "laid":["wood","carpet","carpet","wood","carpet","carpet","metal","carpet","carpet",null,
+    "carpet","wood"]}]}
+    `
   tab.store(:local, "floors", text)
   tab.reload()
   lay(tab, "B3", "Wood")
   expect tab.is_visible("It took 3 shocks and 2 hints.")
   tab.click("Floor 1: Lobby")
-  expect tab.texts(css(".stop small"))[0] == "Flawless"
+  expect progress_in_lift(tab)[0] == "Flawless"
 }
 
 test "a hint from the last game isn't free in one that another tab has started" {
@@ -74,8 +80,8 @@ test "a hint from the last game isn't free in one that another tab has started" 
 
 test "a move keeps every other floor's game, and makes its own the last played" {
   tab = open_tab("/")
-  games = List.filled_by(999, at => `{"number":` + "{at + 1}" + `,"shocks":2,"best":"solved"}`)
-  text = `{"attempts":[` + games.join(",") + "]}"
+  text =
+    save_of(List.filled_by(999, at => json.fill(`{"number":?,"shocks":2,"best":"solved"}`, at + 1)))
 
   // Earlier releases saved in :local.
   tab.store(each(TabStorageArea.unsent, TabStorageArea.local), "floors", text)
@@ -83,7 +89,7 @@ test "a move keeps every other floor's game, and makes its own the last played" 
   tab.click("Wood")
 
   before = json.decode<Saved>(text).attempts
-  after = json.decode<Saved>(saved_text(tab) else "").attempts
+  after = saved_games(tab)
   expect after.size == 999
   expect after.filter(game => game.number != 2) == before.filter(game => game.number != 2)
   tab.visit("/")
@@ -96,7 +102,7 @@ test "a tab that hasn't heard of a flawless win doesn't erase it" {
   tab.click("Wood")
   tab.reload()
   tab.click("Floor 1: Lobby")
-  expect tab.texts(css(".stop small"))[0] == "Flawless"
+  expect progress_in_lift(tab)[0] == "Flawless"
 }
 
 test "whatever is pressed in a tab that's behind, it catches up and erases nothing" {
@@ -105,7 +111,7 @@ test "whatever is pressed in a tab that's behind, it catches up and erases nothi
   while_frozen(tab, other => lay(other, "C2", "Wood"))
   newest = saved_text(tab)
   tab.click(each("Metal", "Lift this tile", "Lift all your tiles", "Undo", "Redo", "Hint"))
-  expect saved_text(tab) == newest and tab.texts(css(".tally")) == ["1 tile to lay · 3 shocks"]
+  expect saved_text(tab) == newest and tally(tab) == "1 tile to lay · 3 shocks"
   expect tab.is_disabled("Undo") and tab.is_disabled("Redo") and tab.count(css(".hinting")) == 0
   solve_lobby(tab)
   expect tab.is_visible("It took 3 shocks and 0 hints.")
@@ -162,40 +168,37 @@ test "a hint from the last game isn't paid for by a different one in the new gam
 
 test "one game that can't be read doesn't take the other floors with it" {
   tab = open_tab("/")
-  text = `{"attempts":[{"number":2,"best":"flawless"},{"number":3,"laid":["lava"]}]}`
-  tab.store(:unsent, "floors", text)
+  store_games(tab, [`{"number":2,"best":"flawless"}`, `{"number":3,"laid":["lava"]}`])
   tab.visit("/?floor=1")
   tab.click("Carpet")
   tab.click("Floor 1: Lobby")
-  expect tab.texts(css(".stop small"))[..3] == ["Begun", "Flawless", "New"]
+  expect progress_in_lift(tab)[..3] == ["Begun", "Flawless", "New"]
 }
 
 test "a saved count that no play could reach doesn't hide a shock, or panic" {
   tab = open_tab("/")
   shocks = each(-1, Int.max_value())
-  tab.store(:unsent, "floors", `{"attempts":[{"number":1,"shocks":` + "{shocks}}]}")
+  store_games(tab, [json.fill(`{"number":1,"shocks":?}`, shocks)])
   tab.visit("/")
   tab.click("Wood")
-  expect tab.texts(css(".tally")) == ["2 tiles to lay · 1 shock"]
+  expect tally(tab) == "2 tiles to lay · 1 shock"
 }
 
 test "whatever is wrong with a game, and wherever it's saved, just the others are kept" {
-  number = `{"number":3,`
+  all_three_struck = Material.all.map(material => Mark { tile: 5, material })
   damaged: List<Text> = [
-    "null",
-    "\{}",
+    `null`,
+    `{}`,
     `{"number":1000}`,
-    number + `"laid":7}`,
-    number + `"laid":["lava"]}`,
-    number + `"shocks":"two"}`,
-    number + `"hints":-1}`,
-    number + `"best":"gold"}`,
-    number + `"restarts":9223372036854775807}`,
-    number + `"marks":7}`,
-    number + `"marks":{"struck":[{"tile":5,"material":"lava"}]}}`,
-    number
-      + `"marks":{"struck":[{"tile":5,"material":"carpet"},{"tile":5,"material":"wood"},`
-      + `{"tile":5,"material":"metal"}]}}`,
+    `{"number":3,"laid":7}`,
+    `{"number":3,"laid":["lava"]}`,
+    `{"number":3,"shocks":"two"}`,
+    `{"number":3,"hints":-1}`,
+    `{"number":3,"best":"gold"}`,
+    `{"number":3,"restarts":9223372036854775807}`,
+    `{"number":3,"marks":7}`,
+    `{"number":3,"marks":{"struck":[{"tile":5,"material":"lava"}]}}`,
+    json.fill(`{"number":3,"marks":{"struck":?}}`, all_three_struck),
   ]
   var games: List<Text> = [`{"number":2,"best":"flawless"}`, `{"number":40,"hints":2}`]
   sound = games.map(game => json.decode<Attempt>(game))
@@ -203,13 +206,11 @@ test "whatever is wrong with a game, and wherever it's saved, just the others ar
   games.insert(which % 3, damaged[which])
 
   tab = open_tab("/")
-  text = `{"attempts":[` + games.join(",") + "]}"
-  tab.store(:unsent, "floors", text)
+  store_games(tab, games)
   tab.visit("/?floor=1")
   tab.click("Carpet")
-  kept = json.decode<Saved>(saved_text(tab) else "").attempts
-  expect kept.filter(game => game.number != 1) == sound
-  expect tab.stored(:unsent, "floors.replaced") == text
+  expect saved_games(tab).filter(game => game.number != 1) == sound
+  expect tab.stored(:unsent, "floors.replaced") == save_of(games)
 }
 
 test "the first move takes along what an earlier release's tab has only just saved" {
@@ -218,29 +219,32 @@ test "the first move takes along what an earlier release's tab has only just sav
   tab.click("Carpet")
   tab.reload()
   tab.click("Floor 1: Lobby")
-  expect tab.texts(css(".stop small"))[..2] == ["Begun", "Flawless"]
+  expect progress_in_lift(tab)[..2] == ["Begun", "Flawless"]
 }
 
 test "a game's saved marks are kept by its next move, and cleared by Play again" {
   tab = open_tab("/")
-  marks = `"marks":{"struck":[{"tile":5,"material":"carpet"}]}`
-  tab.store(:unsent, "floors", `{"attempts":[{"number":1,` + marks + "}]}")
+  store_games(tab, [`{"number":1,"marks":{"struck":[{"tile":5,"material":"carpet"}]}}`])
   tab.reload()
   solve_lobby(tab)
-  expect (saved_text(tab) else "").contains(marks)
+  expect (saved_text(tab) else "").contains(`"marks":{"struck":[{"tile":5,"material":"carpet"}]}`)
   tab.click("Play again")
-  expect json.decode<Saved>(saved_text(tab) else "").attempts[0].marks.struck == []
+  expect saved_games(tab)[0].marks.struck == []
 }
 
 test "a game from before the pencil opens as it was, and two tabs share its marks (case 8)" {
   first = open_tab("/")
-  laid = `["wood","carpet","carpet","wood","carpet","carpet",null,"carpet","carpet",null,"carpet","wood"]`
-  rest = `,"shocks":1,"hints":0,"best":"solved","restarts":1}]}`
-  first.store(:unsent, "floors", `{"attempts":[{"number":1,"laid":` + laid + rest)
+  text = `
+    {"attempts":[{"number":1,
+    "laid":["wood","carpet","carpet","wood","carpet","carpet",null,"carpet","carpet",null,
+    "carpet","wood"],
+    "shocks":1,"hints":0,"best":"solved","restarts":1}]}
+    `
+  first.store(:unsent, "floors", text)
   first.reload()
   second = open_tab("/")
   expect flooring(first, "B2") == "carpet" and first.count(css(".strike")) == 0
-  expect first.texts(css(".tally")) == ["2 tiles to lay · 1 shock"]
+  expect tally(first) == "2 tiles to lay · 1 shock"
   mark(first, "B3", "Metal")
   expect marks_on(second, "B3") == "M"
   lay(second, "C2", "Metal")
@@ -249,7 +253,7 @@ test "a game from before the pencil opens as it was, and two tabs share its mark
   }
 
   first.click("Floor 1: Lobby")
-  expect first.texts(css(".stop small"))[0] == "Solved"
+  expect progress_in_lift(first)[0] == "Solved"
 }
 
 test "Undo can't erase a mark that another tab has made" {

@@ -278,8 +278,7 @@ fn Session.expect_shown(self, seat: Seat) {
 
   (shocks, hints) = (@shocks.with_noun("shock", "shocks"), @hints.with_noun("hint", "hints"))
   to_lay = "{@referee.floor.count(tile => tile is none).with_noun("tile", "tiles")} to lay"
-  expect seat.tab.texts(css(".tally"))
-    == [if @shocks == 0 { to_lay } else { "{to_lay} · {shocks}" }]
+  expect playing.tally(seat.tab) == if @shocks == 0 { to_lay } else { "{to_lay} · {shocks}" }
 
   summary = if @shocks + @hints == 0 {
     "Flawless: no shocks and no hints."
@@ -307,7 +306,7 @@ fn expect_agreement(number: Int, steps: [Step]) {
   if not session.wins.is_empty() {
     session.there.tab.click(css("button.floor"))
     best = if session.wins.has("Flawless") { "Flawless" } else { "Solved" }
-    expect session.there.tab.texts(css(".stop small"))[number - 1] == best
+    expect playing.progress_in_lift(session.there.tab)[number - 1] == best
   }
 }
 

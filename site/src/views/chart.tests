@@ -1,6 +1,6 @@
 import json
 import test_tabs { css, open_tab }
-import ../playing { charges, lay, of_person, selected }
+import ../playing { charges, lay, of_person, selected, store_games }
 import ../preferences { Assistance }
 import ../referee { Referee }
 import ../rules/building { puzzle_on }
@@ -63,11 +63,9 @@ test "a list is shown in the order that it was felt, and not by size" {
 // Opens a saved game, and has the referee read it back at these tiles with each level of help.
 fn expect_drawn(number: Int, referee: Referee, tiles: [Int]) {
   tab = open_tab("/")
-  laid =
-    referee.floor.map(tile => if tile is some(material) { "\"{material.name}\"" } else { "null" })
-  struck = referee.marks.map(((tile, material)) => json.encode(Mark { tile, material }))
-  game = "{number},\"laid\":[{laid.join(",")}],\"marks\":\{\"struck\":[{struck.join(",")}]}"
-  tab.store(:unsent, "floors", `{"attempts":[{"number":` + game + "}]}")
+  laid = referee.floor.map(tile => tile?.name)
+  struck = referee.marks.map(((tile, material)) => Mark { tile, material })
+  store_games(tab, [json.fill(`{"number":?,"laid":?,"marks":{"struck":?}}`, number, laid, struck)])
   tab.visit("/")
   for tile in tiles {
     tab.click(playing.tile(referee.name_of(tile)))
