@@ -168,7 +168,7 @@ Results and saves:
 - Thirty-eight games are played in two tabs, which take turns, beside a plain account of them
   (session.tests). Sixteen use the pencil, and seven of those Ink in. That checks the counts, Undo, the
   marks, the hints' reasons, the best result and reloading.
-- The phone's layout is measured in Chromium, with each gap of floor 12 selected (phone.tests), and
+- The phone's layout is measured in Chromium, with each gap of floor 12 selected (layout.tests), and
   so are the material buttons' heights, at four sizes of window. At six widths from 320 to 390, nothing
   sticks out of the page, a panel, a button or a dialog.
 - Stray taps are tried in Chromium with its CPU slowed (test/double_tap.py) or kept busy

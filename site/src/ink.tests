@@ -14,7 +14,7 @@ fn settle(tab: BrowserTab, name: Str, left: Material) {
   }
 }
 
-test "Ink in is offered only while a gap has two materials struck (case 1)" {
+test "Ink in is offered only while a gap has two materials struck" {
   tab = open_tab("/?floor=2")
   tab.press("i")
   expect tab.is_disabled("Ink in") and tab.is_disabled("Undo") and saved_text(tab) is none
@@ -26,7 +26,7 @@ test "Ink in is offered only while a gap has two materials struck (case 1)" {
   expect tab.is_disabled("Ink in")
 }
 
-test "one press lays just the settled gaps, and is undone, redone and saved (cases 2 and 3)" {
+test "one press lays just the settled gaps, and is undone, redone and saved" {
   tab = open_tab("/?floor=2")
   settle(tab, "B4", :carpet)
   settle(tab, "C3", :wood)
@@ -52,7 +52,7 @@ test "one press lays just the settled gaps, and is undone, redone and saved (cas
   expect marks_on(tab, "B4") == "WM" and not tab.is_disabled("Ink in 1 tile")
 }
 
-test "the key inks in at any level of help, which sets people walking and can win (case 4)" {
+test "the key inks in at any level of help, which sets people walking and can win" {
   tab = open_tab("/")
   tab.click(each("Guided", "Classic", "Expert"))
   settle(tab, "B2", :carpet)
@@ -70,7 +70,7 @@ test "the key inks in at any level of help, which sets people walking and can wi
   expect tab.is_disabled("Ink in") and saved_text(tab) == won
 }
 
-test "Guided's crosses settle nothing (case 5)" {
+test "Guided's crosses settle nothing" {
   tab = open_tab("/")
   tab.click("Guided")
   expect tab.texts(css(".material.ruled-out b")) == ["Wood", "Metal"] and tab.is_disabled("Ink in")
@@ -78,7 +78,7 @@ test "Guided's crosses settle nothing (case 5)" {
   expect tab.is_disabled("Ink in")
 }
 
-test "inking in ends a hint, and isn't one (case 6)" {
+test "inking in ends a hint, and isn't one" {
   tab = open_tab("/?floor=2")
   settle(tab, "B4", :carpet)
   tab.click("Hint")
@@ -92,7 +92,7 @@ test "inking in ends a hint, and isn't one (case 6)" {
   expect tab.is_visible("It took 0 shocks and 1 hint.")
 }
 
-test "one tab inks in what another has marked (case 7)" {
+test "one tab inks in what another has marked" {
   (first, second) = (open_tab("/?floor=2"), open_tab("/?floor=2"))
   for name in ["D1", "C2"] { settle(first, name, :carpet) }
   second.click("Ink in 2 tiles")

@@ -10,7 +10,7 @@ const no_way = "No way fits your marks"
 
 fn hints_counted(tab: BrowserTab) -> Int { saved_games(tab)[0].hints }
 
-// A chart as the ticket writes it.
+// A chart's possible charges, in short, as in "0, 0/1, 1/2".
 fn chart(tab: BrowserTab, name: Str) -> Text { charges(tab, name).replace(" or ", "/") }
 
 test "while Pencil is on, the keys strike a material off or restore it, and lay nothing" {
@@ -66,7 +66,7 @@ test "a refusal says why, changes nothing, and stays until the player does somet
   expect tab.count(css(".refusal")) == 0
 }
 
-test "lifting every tile keeps the marks, and erasing them takes hidden ones too (case 7)" {
+test "lifting every tile keeps the marks, and erasing them takes hidden ones too" {
   tab = open_tab("/?floor=2")
   expect tab.is_disabled("Erase all marks")
   mark(tab, "B4", "Wood")
@@ -88,7 +88,7 @@ test "lifting every tile keeps the marks, and erasing them takes hidden ones too
   expect marks_on(tab, "B4") == "W"
 }
 
-test "marks narrow a chart, and lay nothing (case 1)" {
+test "marks narrow a chart, and lay nothing" {
   tab = open_tab("/?floor=2")
   tab.click(tile("B4"))
   expect chart(tab, "Mia") == "0, 0/1, 1/2, 2/3, 0/3"
@@ -101,7 +101,7 @@ test "marks narrow a chart, and lay nothing (case 1)" {
   expect tally(tab) == "7 tiles to lay" and tab.count(css(".walk")) == 0
 }
 
-test "a chart says when no way fits the marks, and nothing else judges them (case 2)" {
+test "a chart says when no way fits the marks, and nothing else judges them" {
   tab = open_tab("/")
   mark(tab, "B2", "Carpet")
   expect tab.has_text(of_person("Mia", "header"), no_way)
@@ -116,7 +116,7 @@ test "a chart says when no way fits the marks, and nothing else judges them (cas
   expect tab.count(of_person("Mia", ".selected .carpet.ruled-out")) == 0
 }
 
-test "a struck material can be laid, which hides its mark until it's lifted (case 3)" {
+test "a struck material can be laid, which hides its mark until it's lifted" {
   tab = open_tab("/")
   mark(tab, "B2", "Carpet")
   tab.click("Pencil")
@@ -131,7 +131,7 @@ test "a struck material can be laid, which hides its mark until it's lifted (cas
   expect tab.count(css(".strike")) == 0 and tab.is_disabled("Erase all marks")
 }
 
-test "a gap's last material stays, and marks are undone, redone and saved (case 4)" {
+test "a gap's last material stays, and marks are undone, redone and saved" {
   tab = open_tab("/")
   for material in ["Carpet", "Metal"] { mark(tab, "B3", material) }
   expect chart(tab, "Otto") == "0, 1, 2, 2"
@@ -146,7 +146,7 @@ test "a gap's last material stays, and marks are undone, redone and saved (case 
   expect progress_in_lift(tab)[0] == "Begun"
 }
 
-test "a hint names a wrongly marked gap, then its material, until that's restored (case 5)" {
+test "a hint names a wrongly marked gap, then its material, until that's restored" {
   tab = open_tab("/?floor=2")
   mark(tab, "C3", "Wood")
   mark(tab, "D1", "Carpet")
@@ -164,7 +164,7 @@ test "a hint names a wrongly marked gap, then its material, until that's restore
   expect selected(tab) == "C3" and hints_counted(tab) == 2
 }
 
-test "a wrong tile comes before a wrong mark, and a refusal doesn't hide the hint (case 6)" {
+test "a wrong tile comes before a wrong mark, and a refusal doesn't hide the hint" {
   tab = open_tab("/")
   mark(tab, "C2", "Carpet")
   tab.click("Pencil")

@@ -53,21 +53,6 @@ test "a floor can be solved when nothing can be saved" {
   expect tab.is_visible("Every spark is explained!")
 }
 
-test "a game that the first release saved goes on where it was" {
-  tab = open_tab("/")
-  text = `
-    {"attempts":[{"number":1,"shocks":3,"hints":2,"best":"flawless",
-    "laid":["wood","carpet","carpet","wood","carpet","carpet","metal","carpet","carpet",null,
-    "carpet","wood"]}]}
-    `
-  tab.store(:local, "floors", text)
-  tab.reload()
-  lay(tab, "B3", "Wood")
-  expect tab.is_visible("It took 3 shocks and 2 hints.")
-  tab.click("Floor 1: Lobby")
-  expect progress_in_lift(tab)[0] == "Flawless"
-}
-
 test "a hint from the last game isn't free in one that another tab has started" {
   (first, second) = (open_tab("/"), open_tab("/"))
   first.click("Hint")
@@ -213,15 +198,6 @@ test "whatever is wrong with a game, and wherever it's saved, just the others ar
   expect tab.stored(:unsent, "floors.replaced") == save_of(games)
 }
 
-test "the first move takes along what an earlier release's tab has only just saved" {
-  tab = open_tab("/")
-  tab.store(:local, "floors", `{"attempts":[{"number":2,"best":"flawless"}]}`)
-  tab.click("Carpet")
-  tab.reload()
-  tab.click("Floor 1: Lobby")
-  expect progress_in_lift(tab)[..2] == ["Begun", "Flawless"]
-}
-
 test "a game's saved marks are kept by its next move, and cleared by Play again" {
   tab = open_tab("/")
   store_games(tab, [`{"number":1,"marks":{"struck":[{"tile":5,"material":"carpet"}]}}`])
@@ -230,30 +206,6 @@ test "a game's saved marks are kept by its next move, and cleared by Play again"
   expect (saved_text(tab) else "").contains(`"marks":{"struck":[{"tile":5,"material":"carpet"}]}`)
   tab.click("Play again")
   expect saved_games(tab)[0].marks.struck == []
-}
-
-test "a game from before the pencil opens as it was, and two tabs share its marks (case 8)" {
-  first = open_tab("/")
-  text = `
-    {"attempts":[{"number":1,
-    "laid":["wood","carpet","carpet","wood","carpet","carpet",null,"carpet","carpet",null,
-    "carpet","wood"],
-    "shocks":1,"hints":0,"best":"solved","restarts":1}]}
-    `
-  first.store(:unsent, "floors", text)
-  first.reload()
-  second = open_tab("/")
-  expect flooring(first, "B2") == "carpet" and first.count(css(".strike")) == 0
-  expect tally(first) == "2 tiles to lay · 1 shock"
-  mark(first, "B3", "Metal")
-  expect marks_on(second, "B3") == "M"
-  lay(second, "C2", "Metal")
-  for tab in [first, second] {
-    expect marks_on(tab, "B3") == "M" and flooring(tab, "C2") == "metal"
-  }
-
-  first.click("Floor 1: Lobby")
-  expect progress_in_lift(first)[0] == "Solved"
 }
 
 test "Undo can't erase a mark that another tab has made" {

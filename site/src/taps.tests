@@ -1,5 +1,5 @@
-import test_tabs { BrowserTab, css, open_tab, wait }
-import ./playing { solve_lobby }
+import test_tabs { BrowserTab, css, open_blank_tab, open_tab, wait }
+import ./playing { lay, solve_lobby, tile }
 
 with test_tabs
 
@@ -10,6 +10,27 @@ fn open_won_lobby() -> BrowserTab {
   solve_lobby(tab)
   wait(1s)
   tab
+}
+
+test "a double click on the last tile doesn't leave the floor or start it again" {
+  tab = open_tab("/")
+
+  // On a phone, the buttons that do those appear over the materials.
+  tab.resize(375, 740)
+  lay(tab, "B2", "Carpet")
+  lay(tab, "B3", "Wood")
+  tab.click(tile("C2"))
+  tab.double_click("Metal")
+  expect tab.is_visible("Every spark is explained!")
+}
+
+test "a double tap on an Ink in that wins doesn't leave the floor or start it again" {
+  tab = open_blank_tab()
+  tab.resize(390, 780)
+  tab.visit("/")
+  for key in ["c", "right", "m", "right", "p", "c", "m"] { tab.press(key) }
+  tab.double_click("Ink in 1 tile")
+  expect tab.is_visible("Floor 1: Lobby") and tab.is_visible("Every spark is explained!")
 }
 
 test "a tap in the same place counts once half a second has passed" {

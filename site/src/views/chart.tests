@@ -99,7 +99,7 @@ test "the largest floor, half laid, has the lists, charts and crosses that the b
   expect_drawn(12, referee, tiles)
 }
 
-test "every way to mark Mia's two gaps has the charts and crosses that the ticket gives it" {
+test "every way to mark Mia's two gaps has the charts and crosses that the referee gives it" {
   lobby = puzzle_on(1)
   strikes: List<List<Material>> = [
     [],

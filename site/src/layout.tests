@@ -1,15 +1,16 @@
-import test_tabs { BoundingBox, BrowserTab, css, open_blank_tab }
+// Measures the page in Chromium, at the sizes of phones and of larger windows.
+import test_tabs { BoundingBox, BrowserTab, css, open_blank_tab, open_tab }
 import ./playing { mark, solve_lobby }
 import ./rules/building { puzzle_on }
 import ./rules/puzzle { gaps }
 
 with test_tabs
 
-fn open_penthouse(width: Int, height: Int, has_touch: Bool = true) -> BrowserTab {
+fn open_floor(number: Int, width: Int, height: Int, has_touch: Bool = true) -> BrowserTab {
   tab = open_blank_tab()
   if has_touch { tab.add_touch_screen() }
   tab.resize(width, height)
-  tab.visit("/?floor=12")
+  tab.visit("/?floor={number}")
   tab
 }
 
@@ -27,9 +28,30 @@ fn expect_all_in_view(tab: BrowserTab) {
   expect top <= 780.0 and not tab.overflows_horizontally(css(".materials"))
 }
 
+test "the largest floor fits a phone and a small laptop, with the materials in reach" {
+  tab = open_tab("/?floor=12")
+  for (width, height) in [(340, 640), (900, 600), (1366, 660)] {
+    tab.resize(width, height)
+    expect not tab.overflows_horizontally(css("html"))
+    button = tab.bounding_box("Metal")
+    expect button.x + button.width <= F64(width) and button.y + button.height <= F64(height)
+  }
+}
+
+test "the three material buttons are the same height, however their captions wrap" {
+  tab = open_tab("/?floor=12")
+  tab.click(each("Classic", "Guided"))
+  for (width, height) in [(1280, 800), (1440, 900), (900, 600), (390, 780)] {
+    tab.resize(width, height)
+    buttons = tab.bounding_boxes(css(".material"))
+    expect buttons.size == 3
+    expect buttons.all(box => box.y == buttons[0].y and box.height == buttons[0].height)
+  }
+}
+
 test "a phone shows the plan, both charts, the materials and Pencil at every gap of floor 12" {
   set_time_limit(2m)
-  tab = open_penthouse(390, 780, has_touch: each(true, false))
+  tab = open_floor(12, 390, 780, has_touch: each(true, false))
 
   // Guided has the longest captions, and each gap gets a hint and a refusal together.
   for key in ["p", "h", "h"] { tab.press(key) }
@@ -45,7 +67,7 @@ test "a phone shows the plan, both charts, the materials and Pencil at every gap
 }
 
 test "a phone's names and marks are large enough to read" {
-  tab = open_penthouse(390, 780)
+  tab = open_floor(12, 390, 780)
   for material in ["Carpet", "Wood"] { mark(tab, "B4", material) }
   expect_all_in_view(tab)
 
@@ -58,7 +80,7 @@ test "a phone's names and marks are large enough to read" {
 
 test "a hint or a refusal comes into view, however short the window and wherever it's scrolled" {
   (width, height) = each((390, 780), (340, 520), (780, 360), (900, 420))
-  tab = open_penthouse(width, height)
+  tab = open_floor(12, width, height)
   for key in ["c", "p"] { tab.press(key) }
   for key in ["w", "h"] {
     for distance in [-2000.0, 2000.0] {
@@ -74,7 +96,7 @@ test "a hint or a refusal comes into view, however short the window and wherever
 // Metal everywhere gives Ink in its longest name, and then breaks every list.
 test "Ink in leaves everything in view on a phone, and its name never moves Undo" {
   set_time_limit(2m)
-  tab = open_penthouse(390, 780)
+  tab = open_floor(12, 390, 780)
   undo = tab.bounding_box("Undo")
   tab.press("p")
   for _ in gaps(puzzle_on(12).given) {
@@ -96,15 +118,6 @@ test "Ink in leaves everything in view on a phone, and its name never moves Undo
   expect not tab.is_disabled("Ink in 31 tiles")
 }
 
-test "a double tap on an Ink in that wins doesn't leave the floor or start it again" {
-  tab = open_blank_tab()
-  tab.resize(390, 780)
-  tab.visit("/")
-  for key in ["c", "right", "m", "right", "p", "c", "m"] { tab.press(key) }
-  tab.double_click("Ink in 1 tile")
-  expect tab.is_visible("Floor 1: Lobby") and tab.is_visible("Every spark is explained!")
-}
-
 fn is_inside(part: BoundingBox, whole: BoundingBox) -> Bool {
   whole.x <= part.x
     and part.x + part.width <= whole.x + whole.width
@@ -112,9 +125,8 @@ fn is_inside(part: BoundingBox, whole: BoundingBox) -> Bool {
     and part.y + part.height <= whole.y + whole.height
 }
 
-test "at 320 wide, the page doesn't scroll sideways, and the buttons are in their panel (case 8)" {
-  tab = open_penthouse(320, 640)
-  tab.visit(each("/?floor=1", "/?floor=12"))
+test "at 320 wide, the page doesn't scroll sideways, and the buttons are in their panel" {
+  tab = open_floor(each(1, 12), 320, 640)
   expect not tab.overflows_horizontally(css("html"))
   for button in ["Carpet", "Wood", "Metal", "Pencil", "Lift this tile"] {
     expect is_inside(tab.bounding_box(button), tab.bounding_box(css(".materials")))
@@ -136,18 +148,16 @@ fn expect_nothing_sticks_out(tab: BrowserTab) {
 
 test "on any phone, every panel, button and dialog has room for what's in it" {
   set_time_limit(2m)
-  tab = open_penthouse(320, 640)
-  match each("play", "lift", "instructions", "win") {
+  screen = each("play", "lift", "instructions", "win")
+  tab = open_floor(if screen == "win" { 1 } else { 12 }, 320, 640)
+  match screen {
     "play" => {
       tab.click("Guided")
       for key in ["p", "c", "w", "m", "h", "h"] { tab.press(key) }
     }
     "lift" => tab.click("Floor 12: Penthouse")
     "instructions" => tab.click("How to play")
-    else => {
-      tab.visit("/?floor=1")
-      solve_lobby(tab)
-    }
+    else => solve_lobby(tab)
   }
 
   expect_nothing_sticks_out(tab)
