@@ -2,6 +2,8 @@
 import contextlib, functools, http.server, json, os, signal, subprocess, tempfile, threading, time
 import unittest
 
+flawless = "Flawless: no shocks and no hints."
+
 
 class Chromium:
     """A browser that takes DevTools commands through its pipes."""
@@ -88,7 +90,7 @@ class Tab:
             self.press(initial, "ArrowRight")
 
 
-def press(key):
+def key_script(key):
     """A script that presses a key, for when DevTools would be too late."""
     return f"document.body.dispatchEvent(new KeyboardEvent('keydown', {{key: '{key}', bubbles: true}}))"
 

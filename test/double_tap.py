@@ -1,13 +1,15 @@
 #!/usr/bin/env python3
 """Double taps on a slow phone."""
 import unittest
-from phone import PhoneTest, answers
+from chromium import flawless
+from phone import PhoneTest
 
-flawless = "Flawless: no shocks and no hints."
+# The keys that win a floor, in reading order.
+answers = {9: "ccmcwmcwccmmccwwccccc", 11: "mcccccmmmcmcmccmcmwwccwcccmcwcmc"}
 
 
 class DoubleTap(PhoneTest):
-    def test_the_way_up_lays_no_tile_case_3(self):
+    def test_the_way_up_lays_no_tile(self):
         self.play(11, answers[11])
         for apart in [0.15, 0.3]:
             self.slow_down(1)
@@ -21,7 +23,7 @@ class DoubleTap(PhoneTest):
         self.tap(self.find(".material", "Carpet"))
         self.tab.expect_text(".tally span", "30 tiles to lay")
 
-    def test_the_lift_spends_no_hint_case_4(self):
+    def test_the_lift_spends_no_hint(self):
         self.tab.visit("/?floor=1")
         self.slow_down(4)
         self.open_lift()
@@ -32,7 +34,7 @@ class DoubleTap(PhoneTest):
         self.open_lift()
         self.tab.expect_text(".stop[aria-current] small", "New")
 
-    def test_the_last_tile_leaves_the_win_on_show_case_4(self):
+    def test_the_last_tile_leaves_the_win_on_show(self):
         self.play(9, answers[9][:-1])
         self.slow_down(6)
         self.settle()
@@ -40,7 +42,7 @@ class DoubleTap(PhoneTest):
         self.tab.expect_text(".floor", "Floor 9: Archive")
         self.tab.expect_text(".victory p", flawless)
 
-    def test_quick_taps_in_ordinary_play_all_count_case_5(self):
+    def test_quick_taps_in_ordinary_play_all_count(self):
         self.tab.visit("/?floor=1")
         self.slow_down(4)
         self.settle()

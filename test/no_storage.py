@@ -1,7 +1,7 @@
 #!/usr/bin/env python3
 """Opens the page in a browser whose storage never answers, and in one that refuses it."""
 import json, pathlib, time, unittest
-from chromium import BrowserTest
+from chromium import BrowserTest, flawless
 
 never_answer = "IDBFactory.prototype.open = () => new EventTarget()"
 
@@ -28,7 +28,7 @@ class NoStorage(BrowserTest):
         self.tab.expect("try { localStorage } catch (error) { error.name }", "SecurityError")
         self.tab.expect_text(".floor", "Floor 1: Lobby")
         self.tab.lay("cmw")
-        self.tab.expect_text(".victory p", "Flawless: no shocks and no hints.")
+        self.tab.expect_text(".victory p", flawless)
 
 
 unittest.main()

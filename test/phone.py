@@ -2,9 +2,6 @@
 import time
 from chromium import BrowserTest
 
-# The keys that win a floor, in reading order.
-answers = {1: "cmw", 9: "ccmcwmcwccmmccwwccccc", 11: "mcccccmmmcmcmccmcmwwccwcccmcwcmc"}
-
 
 class PhoneTest(BrowserTest):
     def setUp(self):

@@ -5,15 +5,15 @@ A crash takes what's in localStorage, and leaves the copy in IndexedDB. So these
 and have a second tab hold up the other.
 """
 import json, time, unittest
-from chromium import BrowserTest, press
+from chromium import BrowserTest, key_script
 
 # The floors are the last played, a won one, a begun one and a new one.
 addresses = ["/", "/?floor=1", "/?floor=7", "/?floor=2"]
 
 moves = {
-    "lay a tile": press("w"),
-    "take a hint": press("h"),
-    "make a mark": press("p") + ";" + press("m"),
+    "lay a tile": key_script("w"),
+    "take a hint": key_script("h"),
+    "make a mark": key_script("p") + ";" + key_script("m"),
     "choose a level": "document.querySelector('.segmented button').click()",
 }
 
