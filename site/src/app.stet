@@ -37,22 +37,11 @@ view Office(number: FloorNumber) {
   live play = game(number)
   var listener = shortcuts.Listener()
 
-  task begin_screen {
-    restart on @play.is_solved
-
-    taps.begin_screen()
-  }
-
   fn press(key: KeyEvent) {
     if @listener.press(key, keyboard.commands) is some(order) { keyboard.carry_out(order, @play) }
   }
 
-  <div
-    class="office"
-    on.keydown={press(event)}
-    on.mount={taps.guard(element)}
-    on.pointerdown={taps.note(event.time_stamp, event.client_x, event.client_y)}
-  >
+  <taps.Screen is_solved={@play.is_solved} class="office" on.keydown={press(event)}>
     <Masthead number={number}/>
     <main>
       <div class="screenful">
@@ -66,5 +55,5 @@ view Office(number: FloorNumber) {
       <Tools play={@play}/>
     </main>
     <tooltips.Tooltips/>
-  </div>
+  </taps.Screen>
 }

@@ -2,7 +2,12 @@
 //
 // Stet does so for half a second, but a slow phone can take longer to get to a tap. So this goes by
 // when each was made.
+//
+// All the wiring is in the two views here. `Screen` goes round a floor's whole page. It can't hear
+// a press inside a dialog, so one that leads to a new screen has to be this file's `Dialog`. A tap
+// in any other dialog, such as How to play, always counts.
 import browser
+import widgets/dialog
 
 // Times are in milliseconds, on the clock of `Window.next_frame`, and places are in pixels.
 data Tap { made_at: F64, x: F64, y: F64 }
@@ -10,26 +15,49 @@ data Tap { made_at: F64, x: F64, y: F64 }
 const double_tap_time = 500.0
 const double_tap_reach = 100.0
 
+// This is none if the latest press was in a dialog whose taps always count.
 var latest: Tap? = none
 var last_on_old_screen: Tap? = none
 var drawn_at: F64? = none
 
-// Call this as a finger or a mouse's button goes down.
-pub fn note(made_at: F64, x: F64, y: F64) { @latest = Tap { made_at, x, y } }
+// A new screen begins when this appears, and whenever `is_solved` changes.
+pub view Screen(is_solved: Bool, children: view(), ...div) {
+  task begin_screen {
+    restart on is_solved
 
-pub action begin_screen() {
-  restart if running
+    @last_on_old_screen = @latest
+    @drawn_at = none
 
-  @last_on_old_screen = @latest
-  @drawn_at = none
+    // The first frame is drawn by the time that the second begins.
+    _ = await Window.next_frame()
+    @drawn_at = await Window.next_frame()
+  }
 
-  // The first frame is drawn by the time that the second begins.
-  _ = await Window.next_frame()
-  @drawn_at = await Window.next_frame()
+  <div
+    on.mount={intercept(element)}
+    on.pointerdown={note(event.time_stamp, event.client_x, event.client_y)}
+    ...
+  >
+    children()
+  </div>
 }
 
-pub fn guard(screen: HTMLElement) {
-  // A press that isn't noted, as in How to play, mustn't be taken for the one before it.
+pub view Dialog(on.close, children: view(), ...dialog) {
+  <dialog.Dialog
+    on.close={on.close()}
+    on.pointerdown={note(event.time_stamp, event.client_x, event.client_y)}
+    ...
+  >
+    children()
+  </dialog.Dialog>
+}
+
+fn note(made_at: F64, x: F64, y: F64) { @latest = Tap { made_at, x, y } }
+
+// These listeners capture, so they come before every handler, even in a dialog.
+fn intercept(screen: HTMLElement) {
+  // Each press ends the one before it, whether or not it's then noted. It can't be noted here,
+  // since in a page test only Stet's own event has a time on the frames' clock.
   screen.on_pointerdown(_ => @latest = none, capture: true)
   screen.on_click(click => drop_if_stray(click), capture: true)
 }

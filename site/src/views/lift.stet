@@ -1,7 +1,6 @@
 // The lift, which goes to any floor and shows how each one is going.
 import icons { Icon }
 import router
-import widgets/dialog
 import ../rules/attempt { Attempt }
 import ../rules/building { FloorNumber, named_floors, title_of, top_floor }
 import ../saves
@@ -19,13 +18,7 @@ pub view Lift(current: FloorNumber, on.close) {
     ride_to(named_floors + 1 + Random.below(top_floor - named_floors))
   }
 
-  // The page's own handler doesn't hear a press inside a dialog.
-  <dialog.Dialog
-    class="lift"
-    aria-label="Choose a floor"
-    on.close={on.close()}
-    on.pointerdown={taps.note(event.time_stamp, event.client_x, event.client_y)}
-  >
+  <taps.Dialog class="lift" aria-label="Choose a floor" on.close={on.close()}>
     <header>
       <h2>"Which floor?"</h2>
       <button class="ghost icon" aria-label="Close" on.click={on.close()}>
@@ -49,7 +42,7 @@ pub view Lift(current: FloorNumber, on.close) {
       <p class="muted">"The tower goes on up to floor {top_floor}."</p>
       <button on.click={ride_anywhere()}><Icon name={icons.dices}/>"Surprise me"</button>
     </footer>
-  </dialog.Dialog>
+  </taps.Dialog>
 }
 
 // The named floors, and then any in the tower that have been played.
