@@ -12,15 +12,17 @@ pub table Assistance | label: Str | summary: Str {
 Assistance is Json
 
 // Earlier releases saved here, where a crash could take it.
-live earlier = storage.slot("assistance", Assistance.classic)
-live saved_assistance = storage.slot("assistance", @earlier.value, area: :unsent)
+live level_in_old_place = storage.slot("assistance", Assistance.classic)
+live level = storage.slot("assistance", @level_in_old_place.value, area: :unsent)
 
-task copy_earlier_choice {
+// saves.stet leaves old games to be copied by the first move. But a player may never choose a level
+// again, so it's copied as the page opens.
+task copy_old_level {
   run while saves.are_loaded
 
-  if @saved_assistance.found is none and @earlier.found is some(choice) { set_assistance(choice) }
+  if @level.found is none and @level_in_old_place.found is some(choice) { set_assistance(choice) }
 }
 
-pub live assistance = @saved_assistance.value
+pub live assistance = @level.value
 
-pub fn set_assistance(choice: Assistance) { @saved_assistance.set(choice) }
+pub fn set_assistance(choice: Assistance) { @level.set(choice) }
