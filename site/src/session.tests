@@ -25,43 +25,62 @@ type Step =
   | reload
   | switch_tabs
 
-// Half of the steps lay a tile, so that there's something to undo or to be shocked by.
-fn random_step(edit rng: Rng) -> Step {
-  pick = rng.below(100)
-  match rng.below(24) {
-    0 => :lift(pick)
-    1 => :lift_all
-    2 | 3 => :undo
-    4 => :redo
-    5 => :hint
-    6 => :finish
-    7 | 8 => :play_again
-    9 => :choose(Assistance.all[rng.below(3)])
-    10 => :reload
-    11 => :switch_tabs
-    else => :lay(pick, Material.all[rng.below(3)])
-  }
+// How many draws in 100 are of each kind, in the three sorts of random game.
+table Draw    | plain: Int | with_pencil: Int | with_ink: Int {
+  lay         | 47         | 16               | 5
+  lift        | 4          | 2                | 1
+  lift_all    | 4          | 2                | 1
+  mark        | 0          | 44               | 9
+  settle      | 0          | 0                | 36
+  erase_marks | 0          | 4                | 1
+  ink_in      | 0          | 0                | 24
+  undo        | 8          | 3                | 13
+  redo        | 3          | 2                | 1
+  retrace     | 4          | 1                | 1
+  hint        | 4          | 14               | 3
+  finish      | 6          | 3                | 1
+  play_again  | 8          | 3                | 1
+  choose      | 4          | 2                | 1
+  reload      | 4          | 2                | 1
+  switch_tabs | 4          | 2                | 1
 }
 
-// Half of these steps are a mark's, and fall on a few tiles so that they meet.
-fn random_step_with_pencil(edit rng: Rng) -> Step {
-  match rng.below(24) {
-    0 => :erase_marks
-    1..=3 => :hint
-    4..=13 => :mark(rng.below(4), Material.all[rng.below(3)])
-    else => random_step(edit rng)
-  }
+fn random_game(seed: Int, draws: Int, share: fn(Draw) -> Int) -> List<Step> {
+  hat = Draw.all.flat_map(draw => List.filled(share(draw), draw))
+  expect hat.size == 100
+  var rng = random.new(seed), steps = List<Step>()
+  for _ in 0..draws { steps.append(steps_for(hat[rng.below(hat.size)], edit rng)) }
+  steps
 }
 
-// A gap is settled by two marks, which seldom meet by chance, so these come in pairs.
-fn random_steps_with_ink(edit rng: Rng) -> List<Step> {
-  (pick, left) = (rng.below(7), Material.all[rng.below(3)])
-  match rng.below(8) {
-    0..=2 =>
-      Material.all.filter(material => material != left).map(struck => Step.mark(pick, struck))
-    3 | 4 => [:ink_in]
-    5 => [:undo]
-    else => [random_step_with_pencil(edit rng)]
+fn steps_for(draw: Draw, edit rng: Rng) -> List<Step> {
+  material = Material.all[rng.below(3)]
+  match draw {
+    :lay => [:lay(rng.below(100), material)]
+    :lift => [:lift(rng.below(100))]
+    :lift_all => [:lift_all]
+
+    // Marks fall on a few tiles, so that they meet.
+    :mark => [:mark(rng.below(4), material)]
+
+    // A gap is settled by two marks, which seldom meet by chance, so these come as a pair.
+    :settle => {
+      pick = rng.below(7)
+      Material.all.filter(other => other != material).map(struck => Step.mark(pick, struck))
+    }
+    :erase_marks => [:erase_marks]
+    :ink_in => [:ink_in]
+    :undo => [:undo]
+    :redo => [:redo]
+
+    // Redo seldom comes just after Undo by chance, either.
+    :retrace => [:undo, :redo]
+    :hint => [:hint]
+    :finish => [:finish]
+    :play_again => [:play_again]
+    :choose => [:choose(Assistance.all[rng.below(3)])]
+    :reload => [:reload]
+    :switch_tabs => [:switch_tabs]
   }
 }
 
@@ -204,49 +223,67 @@ fn Session.show(edit self, take next: Referee) {
   }
 }
 
-fn named_by_coach(tab: BrowserTab) -> List<Int> {
-  said = tab.texts(css(".coach p"))[0]
-  Person.all.filter(person => said.contains(person.label)).map(person => Int(person))
+fn named_in(words: Str) -> List<Int> {
+  Person.all.filter(person => words.contains(person.label)).map(person => Int(person))
 }
 
-// Asks twice, and checks that the reasons are true and leave only the answer.
+fn wrong_tiles(referee: Referee) -> List<Int> {
+  answer = referee.puzzle.answer
+  referee.unknown().filter(tile => (referee.floor[tile] else answer[tile]) != answer[tile])
+}
+
+fn wrongly_marked(referee: Referee) -> List<Int> {
+  referee.unknown().filter(tile => referee.struck(tile).has(referee.puzzle.answer[tile]))
+}
+
+// Asks twice. That counts as one hint, or as none if it was showing already.
 fn Session.ask_for_hint(edit self) {
-  (tab, referee) = (@here.tab, @referee)
-  looked_at = referee.selected_in(tab)
+  tab = @here.tab
+  looked_at = @referee.selected_in(tab)
   tab.press("h")
   if @is_won() { return }
-  (nudge, nudged) = (playing.coach(tab), named_by_coach(tab))
+  nudge = playing.coach(tab)
   tab.press("h")
-  expect named_by_coach(tab) == nudged
-  tile = referee.selected_in(tab)
+  (said, tile) = (playing.coach(tab), @referee.selected_in(tab))
+  expect named_in(said) == named_in(nudge)
 
-  (said, name, answer) =
-    (tab.texts(css(".coach p"))[0], referee.name_of(tile), referee.puzzle.answer)
-  mistakes = referee.unknown().filter(at => (referee.floor[at] else answer[at]) != answer[at])
-  wrongly_marked = referee.unknown().filter(at => referee.struck(at).has(answer[at]))
-  if not @here.shows_hint(referee) {
+  if not @here.shows_hint(@referee) {
     @hints += 1
-    @here.hinted = Hinted { floor: referee.floor, tile, struck: none }
-    if mistakes.is_empty() and not wrongly_marked.is_empty() {
-      expect tile == if wrongly_marked.has(looked_at) { looked_at } else { wrongly_marked[0] }
-      expect Material.all.all(material => not nudge.contains(material.name))
-      @here.hinted = Hinted { floor: referee.floor, tile, struck: answer[tile] }
-    }
+    @here.hinted = expect_new_hint(@referee, looked_at, tile, nudge)
   }
 
   expect @here.hinted?.tile == tile
   if @here.hinted?.struck is some(material) {
-    expect said == "Restore {material.name} on {name}."
-    return
+    expect said == "Restore {material.name} on {@referee.name_of(tile)}."
+  } else if not wrong_tiles(@referee).is_empty() {
+    expect_told_to_lift(@referee, tile, said)
+  } else {
+    expect_true_reasons(@referee, tile, said)
+  }
+}
+
+// If no tile is wrong, a new hint is about a wrong mark, and doesn't yet name its material.
+fn expect_new_hint(referee: Referee, looked_at: Int, tile: Int, nudge: Str) -> Hinted {
+  marked = wrongly_marked(referee)
+  if marked.is_empty() or not wrong_tiles(referee).is_empty() {
+    return Hinted { floor: referee.floor, tile, struck: none }
   }
 
-  if not mistakes.is_empty() {
-    expect mistakes.has(tile) and said.ends_with("with {name} as it is. Lift it.")
-    return
-  }
+  expect tile == if marked.has(looked_at) { looked_at } else { marked[0] }
+  expect Material.all.all(material => not nudge.contains(material.name))
+  Hinted { floor: referee.floor, tile, struck: referee.puzzle.answer[tile] }
+}
 
-  reasons = said.strip_suffix(". So {name} is {answer[tile].name}.") else panic("the hint is wrong")
-  var left = Material.all.filter(material => material != answer[tile])
+fn expect_told_to_lift(referee: Referee, tile: Int, said: Str) {
+  expect wrong_tiles(referee).has(tile)
+  expect said.ends_with("with {referee.name_of(tile)} as it is. Lift it.")
+}
+
+// Each reason is true, and together they leave only the answer.
+fn expect_true_reasons(referee: Referee, tile: Int, said: Str) {
+  (name, answer) = (referee.name_of(tile), referee.puzzle.answer[tile])
+  reasons = said.strip_suffix(". So {name} is {answer.name}.") else panic("the hint is wrong")
+  var left = Material.all.filter(material => material != answer)
   for reason in reasons.split_text(", and ") {
     person = referee.crossers(tile).first_where(other => reason.starts_with(who(other).label))
       else panic("the hint names someone who doesn't cross its tile")
@@ -274,7 +311,7 @@ fn Session.expect_shown(self, seat: Seat) {
   broken = @referee.puzzle.people().filter(person => @referee.is_broken(person))
   is_hinted = seat.shows_hint(@referee)
   expect seat.tab.count(css(".hinting")) == if is_hinted { 1 } else { 0 }
-  if not broken.is_empty() and not is_hinted { expect named_by_coach(seat.tab) == broken }
+  if not broken.is_empty() and not is_hinted { expect named_in(playing.coach(seat.tab)) == broken }
 
   (shocks, hints) = (@shocks.with_noun("shock", "shocks"), @hints.with_noun("hint", "hints"))
   to_lay = "{@referee.floor.count(tile => tile is none).with_noun("tile", "tiles")} to lay"
@@ -314,25 +351,19 @@ fn expect_agreement(number: Int, steps: [Step]) {
 test "random games on the first four floors agree with the plain account" with test_tabs {
   set_time_limit(2m)
   seed = each(0..12)
-  var rng = random.new(seed), steps = List<Step>()
-  for _ in 0..24 { steps.push(random_step(edit rng)) }
-  expect_agreement(1 + seed % 4, steps)
+  expect_agreement(1 + seed % 4, random_game(seed, 28, draw => draw.plain))
 }
 
 test "random games with the pencil agree with the plain account" with test_tabs {
   set_time_limit(2m)
   seed = each(0..8)
-  var rng = random.new(seed), steps = List<Step>()
-  for _ in 0..28 { steps.push(random_step_with_pencil(edit rng)) }
-  expect_agreement(1 + seed % 3, steps)
+  expect_agreement(1 + seed % 3, random_game(seed, 34, draw => draw.with_pencil))
 }
 
 test "random games with Ink in agree with the plain account" with test_tabs {
   set_time_limit(2m)
   seed = each(0..6)
-  var rng = random.new(seed), steps = List<Step>()
-  for _ in 0..20 { steps.append(random_steps_with_ink(edit rng)) }
-  expect_agreement(1 + seed % 3, steps)
+  expect_agreement(1 + seed % 3, random_game(seed, 28, draw => draw.with_ink))
 }
 
 test "a game with every kind of step that involves a mark agrees with the plain account"
@@ -354,12 +385,13 @@ test "a game in which both tabs ink in agrees with the plain account" with test_
   ])
 }
 
-test "three games in a row, with every kind of step, agree with the plain account" with test_tabs {
+test "four games in a row, with every kind of step, agree with the plain account" with test_tabs {
   set_time_limit(2m)
   expect_agreement(each(1, 3), [
     :choose(:guided), :hint, :lay(0, :metal), :lay(0, :wood), :lay(1, :wood), :hint, :undo, :undo,
     :redo, :lift(0), :hint, :lay(2, :metal), :switch_tabs, :lay(2, :carpet), :lift_all, :reload,
     :finish, :play_again, :finish, :lay(0, :wood), :hint, :switch_tabs, :play_again, :hint, :finish,
+    :play_again, :mark(1, :wood), :erase_marks, :mark(0, :wood), :mark(0, :metal), :ink_in, :finish,
   ])
 }
 
