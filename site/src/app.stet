@@ -11,8 +11,9 @@ import ./taps
 import ./views/chart { Statement }
 import ./views/coach { Coach }
 import ./views/masthead { Masthead }
-import ./views/palette { Palette, Tools }
+import ./views/palette { Palette }
 import ./views/plan { Plan }
+import ./views/tools { Tools }
 import ./views/victory { Victory }
 
 view Page() {

@@ -1,0 +1,6 @@
+// A button that shows only an icon. Its label is both its tooltip and its name for a screen reader.
+import icons { Drawing, Icon }
+
+pub view IconButton(label: Str, icon: Drawing, ...button) {
+  <button class="ghost icon" aria-label={label} data-tip={label} ...><Icon name={icon}/></button>
+}
