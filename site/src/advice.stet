@@ -1,12 +1,40 @@
-// What the page says to the player about the board.
+// What the coach says to the player, and what comes first.
+import ./game { game }
+import ./preferences
 import ./rules/board { Board }
 import ./rules/charge { Material }
 import ./rules/hint { Hint }
 import ./rules/marks { Refusal }
 import ./staff { names, who }
 
+// Gives the first of these that applies. A new kind of advice needs a place in this order.
+pub fn for_now(play: game) -> Text? {
+  if play.hints.shown is some(hint) {
+    return if play.hints.is_spelled_out {
+      spell_out(play.board, hint)
+    } else {
+      nudge(play.board, hint)
+    }
+  }
+
+  if not play.broken_routes.is_empty() { return complaint(play.broken_routes) }
+
+  // A refusal has a line of its own, which goes under a hint or a complaint. The rest is routine,
+  // and gives way to it.
+  if play.pencil.refusal is not none { return none }
+
+  if play.pencil.is_on { return pencil_lesson }
+  if play.number == 1 { return lobby_lesson(play.board, play.selection.tile) }
+  "{general_lesson} {preferences.assistance.summary}"
+}
+
+const pencil_lesson =
+  "Pencil is on. Choose a material to strike it off the selected gap, or to restore it."
+
+const general_lesson = "Pick a dashed tile, and lay the material that suits both of its routes."
+
 // Points to a tile without giving its material away.
-pub fn nudge(board: Board, hint: Hint) -> Text {
+fn nudge(board: Board, hint: Hint) -> Text {
   name = board.puzzle.grid.name_of(hint.tile)
   if hint.remedy is :lift {
     return "The lists can't all be completed with {name} as it is. Lift it."
@@ -23,7 +51,7 @@ pub fn nudge(board: Board, hint: Hint) -> Text {
   "It takes both {names(board.puzzle.people_on(hint.tile))} to settle {name}."
 }
 
-pub fn spell_out(board: Board, hint: Hint) -> Text {
+fn spell_out(board: Board, hint: Hint) -> Text {
   name = board.puzzle.grid.name_of(hint.tile)
   forced = match hint.remedy {
     :lift => return nudge(board, hint)
@@ -54,10 +82,8 @@ fn sole_witness(board: Board, tile: Int) -> Int? {
   board.puzzle.people_on(tile).first_where(person => ruled_out(board, person, tile).size == 2)
 }
 
-pub fn complaint(board: Board) -> Text? {
-  people = board.people_who_are(:impossible)
+fn complaint(people: [Int]) -> Text {
   match people.size {
-    0 => none
     1 => "Ouch! {names(people)}'s list can't be completed now. Change a tile on that route."
     else => "Ouch! The lists of {names(people)} can't be completed now. Check their routes."
   }
@@ -72,7 +98,7 @@ pub fn why_refused(board: Board, tile: Int, refusal: Refusal) -> Text {
 }
 
 // The lobby has one unknown tile of each material, and a lesson for each.
-pub fn lobby_lesson(board: Board, tile: Int) -> Str {
+fn lobby_lesson(board: Board, tile: Int) -> Str {
   if board.floor[tile] is not none {
     return "Now pick a dashed tile, on the plan or under a chart."
   }

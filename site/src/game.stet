@@ -19,6 +19,7 @@ pub helper game(floor_number: FloorNumber) {
   pub live marks = @saved.marks
   pub live is_solved = @saved.is_solved
   pub live standings = @puzzle.people().map(person => @board.standing(person))
+  pub live broken_routes = @board.people_who_are(:impossible)
 
   pub live walkers = parade(@board)
   pub live selection = tile_selection(@saved)

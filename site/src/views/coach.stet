@@ -2,36 +2,16 @@
 import icons { Icon }
 import ../advice
 import ../game { game }
-import ../preferences
 
 pub view Coach(play: game) {
-  live complaint = advice.complaint(play.board)
-
   <div
     id="coach"
     class="coach"
     class.hinting={play.hints.shown is not none}
-    class.shocked={@complaint is not none}
+    class.shocked={not play.broken_routes.is_empty()}
   >
     <p role="status">
-      if play.hints.shown is some(hint) {
-        if play.hints.is_spelled_out {
-          {advice.spell_out(play.board, hint)}
-        } else {
-          {advice.nudge(play.board, hint)}
-        }
-      } else if @complaint is some(complaint) {
-        {complaint}
-      } else if play.pencil.refusal is not none {
-        ""
-      } else if play.pencil.is_on {
-        "Pencil is on. Choose a material to strike it off the selected gap, or to restore it."
-      } else if play.number == 1 {
-        {advice.lobby_lesson(play.board, play.selection.tile)}
-      } else {
-        "Pick a dashed tile, and lay the material that suits both of its routes. "
-        {preferences.assistance.summary}
-      }
+      if advice.for_now(play) is some(words) { {words} }
       if play.pencil.refusal is some(refusal) {
         <strong class="refusal">
           {advice.why_refused(play.board, play.selection.tile, refusal)}
