@@ -3,6 +3,19 @@ import ./playing { flooring, selected, tile }
 
 with test_tabs
 
+test "the example in README.md wins the lobby" {
+  tab = open_tab("/?floor=1")
+  for (key, name) in [("c", "B2"), ("right", "C2"), ("m", "C2"), ("right", "B3"), ("w", "B3")] {
+    tab.press(key)
+    expect selected(tab) == name
+  }
+
+  expect tab.is_visible("Every spark is explained!")
+  expect tab.is_visible("Flawless: no shocks and no hints.")
+  tab.press("enter")
+  expect tab.is_visible("Floor 2: Mail Room")
+}
+
 test "the lobby can be solved from the keyboard, which then can't disturb it" {
   tab = open_tab("/")
   for key in ["c", "right", "m", "left", "down", "w"] { tab.press(key) }
