@@ -10,7 +10,7 @@ import ./rules/building { FloorNumber }
 import ./rules/charge { Material }
 
 pub helper game(floor_number: FloorNumber) {
-  // The views may read the saved game, but only the parts may change it.
+  // This stays private, so that a view can read the saved game but has to change it by a command.
   live saved = progress(floor_number)
   pub live number = floor_number
   pub live puzzle = @saved.puzzle
