@@ -12,6 +12,7 @@ const corridor_width = 104
 pub view Plan(play: game) {
   (width, height) = (play.puzzle.grid.columns * tile_size, play.puzzle.grid.rows * tile_size)
   margins = 2 * corridor_width
+  (floor, marks, selected) = (play.board.floor, play.marks, play.selection.tile)
 
   <svg
     class="plan"
@@ -22,8 +23,16 @@ pub view Plan(play: game) {
     aria-label="Floor plan"
   >
     <rect class="wall" x="-5" y="-5" width={width + 10} height={height + 10} rx="6"/>
-    for tile in 0..play.board.floor.size { <Tile play={play} tile={tile}/> }
-    <Cursor at={center_of(play.puzzle.grid.spot_of(play.selection.tile))}/>
+    for tile, material in floor key tile {
+      <Tile
+        play={play}
+        tile={tile}
+        material={material}
+        struck={marks.shown_on(floor, tile)}
+        is_selected={tile == selected}
+      />
+    }
+    <Cursor at={center_of(play.puzzle.grid.spot_of(selected))}/>
     for person in play.puzzle.people() { <Trail play={play} person={person}/> }
     for walk in play.walkers.walks {
       <Walker puzzle={play.puzzle} walk={walk} on.finish={play.walkers.finish(walk.id)}/>
@@ -31,12 +40,10 @@ pub view Plan(play: game) {
   </svg>
 }
 
-view Tile(play: game, tile: Int) {
+// It's handed what it shows, so that a move redraws only the tiles that it changes.
+view Tile(play: game, tile: Int, material: Material?, struck: [Material], is_selected: Bool) {
   name = play.puzzle.grid.name_of(tile)
-  material = play.board.floor[tile]
-  struck = play.marks.shown_on(play.board.floor, tile)
   label = "{name}, {flooring_name(material)}{marks_text(struck)}"
-  is_selected = play.selection.tile == tile
 
   <g transform="translate({center_of(play.puzzle.grid.spot_of(tile)).text()})">
     if play.puzzle.is_unknown(tile) {
